@@ -1,0 +1,44 @@
+// Signs a client in, and holds the conversation that belongs to its role.
+import net
+import tasks
+import server/auth_throttle
+import server/config
+import server/listener { Connection }
+
+const max_line_size = 512
+
+pub const options: listener.Options = listener.Options {
+  files_per_connection: 0,
+  shutdown_timeout: 4s,
+  limits: tasks.Limits { cpu: :per_slice(10s), memory: 1 << 20 },
+}
+
+pub fn handle_connection(edit connection: Connection, tokens: config.Tokens) {
+  line = next_line(edit connection)
+  ["login", token] = line.words().list() else return connection.send("end bad_line\n")
+  name = match auth_throttle.verify_token_text(connection.socket, token, tokens) {
+    :valid(owner) => owner
+    :invalid => return connection.send("end bad_token\n")
+    :try_later => return connection.send("end try_later\n")
+  }
+
+  connection.send("welcome {name}\n")
+}
+
+fn next_line(edit connection: Connection) -> Text {
+  connection.mark_idle()  // A shutdown doesn't wait for a connection that is between requests.
+  connection.read_line(max_line_size).utf8_lossy()
+}
+
+// The listener calls this whenever a connection ends, unless handle_connection returned normally.
+pub fn send_goodbye(socket: net.Conn, reason: listener.EndReason) {
+  line = match reason {
+    :full => "end try_later\n"
+    :draining => "end shutdown\n"
+    :idle => "end silent\n"
+    :too_long => "end bad_line\n"
+    :stopped(_) | :closed | :aborted => return
+  }
+
+  _ = Net.write(socket, line)
+}
