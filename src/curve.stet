@@ -1,0 +1,90 @@
+// The shape of the rig's motion. Time is in ticks, and distance is in nanometers. This code only
+// proposes positions, and the Actuator decides.
+import ./actuator { Limits, Position }
+
+// How many ticks a step takes when the model is on time.
+pub type StepTicks = Int where 1 <= it <= 1_000_000
+
+// The recent curve: a parabola through the model's last three targets, which are a step apart.
+pub data Trend { oldest: Position, middle: Position, latest: Position }
+
+pub fn Trend.at_rest(position: Position) -> Trend {
+  Trend { oldest: position, middle: position, latest: position }
+}
+
+pub fn Trend.followed_by(self, target: Position) -> Trend {
+  Trend { oldest: @middle, middle: @latest, latest: target }
+}
+
+fn Trend.rise(self) -> Int { @latest - @middle }
+
+fn Trend.bend(self) -> Int { @latest - 2 * @middle + @oldest }
+
+// The velocity with which the rig should pass through the latest target. That's the curve's own,
+// unless it's too fast for the rig, or for the room that's left to speed up and slow down in.
+pub fn Trend.passing_velocity(self, limits: Limits, step_ticks: StepTicks) -> F64 {
+  slope = (F64(@rise()) + F64(@bend()) / 2.0) / F64(step_ticks)
+  top = safe_speed(min(@latest - limits.low, limits.high - @latest), limits, step_ticks)
+  slope.clamp(-top, top)
+}
+
+// The highest speed from which the rig can take one more tick, and a Blend can then turn it around,
+// within `room`. Keeping to it means that the rig eases up to an end of its travel, where the
+// Actuator would stop it dead.
+pub fn safe_speed(room: Int, limits: Limits, step_ticks: StepTicks) -> F64 {
+  min(F64(room) / (1.0 + F64(step_ticks) / 4.0), F64(limits.max_per_tick))
+}
+
+pub data Waypoint { position: Position, velocity: F64 }
+
+// A path with no jump in velocity. It ramps from the first velocity to `cruise`, stays there, and
+// ramps to the last. When the two ramps take all of the time, it follows a parabola exactly.
+pub type Blend {
+  from: Waypoint,
+  pub readonly to: Waypoint,
+  pub readonly ticks: Size,
+  ramp_ticks: F64,
+  cruise: F64,
+}
+
+// Plans a path of `wanted_ticks`, or of more if the rig's speed calls for them.
+pub fn Blend.new(
+  from: Waypoint,
+  to: Waypoint,
+  wanted_ticks: StepTicks,
+  limits: Limits,
+  step_ticks: StepTicks,
+) -> Blend {
+  claim result.to.position == to.position and result.ticks >= wanted_ticks
+
+  ramp_ticks = F64(min(wanted_ticks, step_ticks)) / 2.0
+
+  // The distance that's left for the cruising velocity, which counts for half of each ramp.
+  distance = F64(to.position - from.position) - ramp_ticks * (from.velocity + to.velocity) / 2.0
+  fewest_ticks = (ramp_ticks + distance.abs() / F64(limits.max_per_tick)).ceil()
+  ticks = fewest_ticks.to_int_clamped(wanted_ticks, Size.largest())
+  Blend { from, to, ticks, ramp_ticks, cruise: distance / (F64(ticks) - ramp_ticks) }
+}
+
+// The position and the velocity when `ticks_left` of the path remain.
+pub fn Blend.at(self, ticks_left: Size) -> (Int, F64) {
+  claim if ticks_left == 0 { result.0 == @to.position }
+
+  if ticks_left == 0 { return (@to.position, @to.velocity) }
+  left = F64(ticks_left)
+  if left < @ramp_ticks {
+    velocity = @to.velocity + (@cruise - @to.velocity) * left / @ramp_ticks
+    return (shifted(@to.position, -left * (velocity + @to.velocity) / 2.0), velocity)
+  }
+
+  elapsed = F64(@ticks) - left
+  ramped = min(elapsed, @ramp_ticks)
+  velocity = @from.velocity + (@cruise - @from.velocity) * ramped / @ramp_ticks
+  distance = ramped * (@from.velocity + velocity) / 2.0 + (elapsed - ramped) * @cruise
+  (shifted(@from.position, distance), velocity)
+}
+
+// The nearest whole nanometer to `distance` past `position`.
+pub fn shifted(position: Position, distance: F64) -> Int {
+  (F64(position) + distance + 0.5).floor().to_int_clamped()
+}
