@@ -28,9 +28,15 @@ pub fn Trend.passing_velocity(self, limits: Limits, step_ticks: StepTicks) -> F6
   slope.clamp(-top, top)
 }
 
-// The highest speed from which the rig can take one more tick, and a Blend can then turn it around,
-// within `room`. Keeping to it means that the rig eases up to an end of its travel, where the
-// Actuator would stop it dead.
+// The acceleration in the tick that begins `elapsed` ticks after the latest target. A parabola soon
+// runs away, so after one step the curve goes on in a straight line.
+pub fn Trend.acceleration(self, elapsed: Int, step_ticks: StepTicks) -> F64 {
+  if elapsed < step_ticks { F64(@bend()) / F64(step_ticks * step_ticks) } else { 0.0 }
+}
+
+// The highest speed from which a Blend can turn the rig around within `room`, with a tick to spare.
+// Keeping to it makes the rig ease up to an end of its travel, where the Actuator would stop it
+// dead.
 pub fn safe_speed(room: Int, limits: Limits, step_ticks: StepTicks) -> F64 {
   min(F64(room) / (1.0 + F64(step_ticks) / 4.0), F64(limits.max_per_tick))
 }

@@ -1,0 +1,119 @@
+// Chooses the rig's target for each tick. It moves to the model's target when there is one.
+// Otherwise it extends the recent curve, slows down and holds.
+import ./actuator { Actuator, Position }
+import ./curve { Blend, StepTicks, Trend, Waypoint }
+
+// How many ticks in a row may be guessed, counting those that are spent slowing down.
+pub type GuessTicks = Int where 0 <= it <= 1_000_000
+
+pub data Pace { step_ticks: StepTicks, guess_ticks: GuessTicks }
+
+// Why a tick's target is what it is.
+pub table Mode | is_guess: Bool {
+  move         | false  // on the way to the model's target
+  arrive       | false  // exactly at the model's target
+  extend       | true
+  slow         | true
+  hold         | false
+}
+
+pub type Motion {
+  pub readonly actuator: Actuator,
+  pub readonly pace: Pace,
+  pub readonly trend: Trend,
+  pub readonly guessed_ticks: GuessTicks = 0,  // since the model's latest target came
+  blend: Blend? = none,                        // none while the model is awaited
+  ticks_left: Size = 0,                        // of the blend
+  velocity: F64 = 0.0,
+}
+  claim @guessed_ticks <= @pace.guess_ticks
+
+pub fn Motion.new(actuator: Actuator, pace: Pace) -> Motion {
+  Motion { actuator, pace, trend: Trend.at_rest(actuator.position) }
+}
+
+pub fn Motion.position(self) -> Position { @actuator.position }
+
+// The model's target, until the rig has been commanded to it.
+pub fn Motion.destination(self) -> Position? { @blend?.to.position }
+
+// Sets off for the model's next target, from wherever the rig is and at the velocity that it has.
+pub fn Motion.head_for(edit self, target: Position) {
+  claim @destination() == target
+  claim @actuator == old @actuator and @pace == old @pace
+
+  // A short guess has done part of the step, so the rest keeps to the schedule. A long one may have
+  // strayed far, so it gets as long to come back as it took to go.
+  wanted_ticks = max(@pace.step_ticks - @guessed_ticks, @guessed_ticks)
+
+  limits = @actuator.limits
+  @trend = @trend.followed_by(target)
+  from = Waypoint { position: @position(), velocity: @velocity }
+  to = Waypoint { position: target, velocity: @trend.passing_velocity(limits, @pace.step_ticks) }
+  blend = Blend(from, to, wanted_ticks, limits, @pace.step_ticks)
+  @ticks_left = blend.ticks
+  @blend = blend
+  @guessed_ticks = 0
+}
+
+// Moves on by one tick, whose target is then `position()`.
+pub fn Motion.tick(edit self) -> Mode {
+  claim @actuator.limits == old @actuator.limits and @pace == old @pace
+  claim (@position() - (old self).position()).abs() <= @actuator.limits.max_per_tick
+  claim match result {
+    :move => @destination() == (old self).destination() and @destination() is not none
+    :arrive => (old self).destination() == @position() and @destination() is none
+    :extend | :slow | :hold => (old self).destination() is none and @destination() is none
+  }
+
+  claim @guessed_ticks == old @guessed_ticks + if result.is_guess { 1 } else { 0 }
+  claim if result is :hold {
+    @position() == (old self).position() and @guessed_ticks == @pace.guess_ticks
+  }
+
+  if @blend is some(blend) { return @follow(blend) }
+  if @guessed_ticks < @pace.guess_ticks { return @guess() }
+  @velocity = 0.0
+  :hold
+}
+
+fn Motion.follow(edit self, blend: Blend) -> Mode {
+  // A target in the travel is always reached: the plan runs out, and then the distance does.
+  claim if result is :move and @actuator.limits.is_in_travel(blend.to.position) {
+    @ticks_left < old @ticks_left
+      or (@ticks_left == 0
+        and (blend.to.position - @position()).abs()
+          < (blend.to.position - (old self).position()).abs())
+  }
+
+  if @ticks_left > 0 { @ticks_left -= 1 }
+  (wanted, velocity) = blend.at(@ticks_left)
+  @actuator.move_toward(wanted)
+  @velocity = velocity
+  if @ticks_left > 0 or @position() != blend.to.position { return :move }
+  @blend = none
+  :arrive
+}
+
+// Extends the curve for the first half of the allowed ticks, and slows evenly during the rest.
+fn Motion.guess(edit self) -> Mode {
+  require @guessed_ticks < @pace.guess_ticks
+
+  is_extending = @guessed_ticks < @pace.guess_ticks / 2
+  acceleration = if is_extending {
+    @trend.acceleration(@guessed_ticks, @pace.step_ticks)
+  } else {
+    -@velocity / F64(@pace.guess_ticks - @guessed_ticks)
+  }
+
+  limits = @actuator.limits
+  ahead = curve.shifted(@position(), @velocity).clamp(limits.low, limits.high)
+  velocity = (@velocity + acceleration).clamp(
+    -curve.safe_speed(ahead - limits.low, limits, @pace.step_ticks),
+    curve.safe_speed(limits.high - ahead, limits, @pace.step_ticks),
+  )
+  @actuator.move_toward(curve.shifted(@position(), (@velocity + velocity) / 2.0))
+  @velocity = velocity
+  @guessed_ticks += 1
+  if is_extending { :extend } else { :slow }
+}
