@@ -20,6 +20,9 @@ fn Trend.rise(self) -> Int { @latest - @middle }
 
 fn Trend.bend(self) -> Int { @latest - 2 * @middle + @oldest }
 
+// Where the curve says that the next target will be.
+pub fn Trend.predicted_target(self) -> Int { @latest + @rise() + @bend() }
+
 // The velocity with which the rig should pass through the latest target. That's the curve's own,
 // unless it's too fast for the rig, or for the room that's left to speed up and slow down in.
 pub fn Trend.passing_velocity(self, limits: Limits, step_ticks: StepTicks) -> F64 {

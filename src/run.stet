@@ -1,0 +1,172 @@
+// One run of the rig. It numbers the rig's ticks and the model's steps, and pairs each step with
+// the force of the tick that reached its target.
+import ./actuator { Actuator, Position }
+import ./motion { Mode, Motion, Pace }
+
+// In millinewtons. The relay only passes it on.
+pub type Force = Int
+
+// What the relay did while it waited for a step. All of it is 0 if the step was on time.
+pub data Delay {
+  guessed_ticks: Size = 0,
+  held_ticks: Size = 0,
+  error: Offset = 0,  // the target that the guess was based on, less the real one
+  gap: Offset = 0,    // where the guess had taken the rig, less the real target
+}
+
+// The difference between a target and a prediction, which may lie far outside the travel.
+pub type Offset = Int where -800_000_000_000 <= it <= 800_000_000_000
+
+// A step that has its force, which the rig measured at `tick`.
+pub data Step { number: Size, target: Position, tick: Size, force: Force, delay: Delay }
+
+pub fn Step.was_guessed(self) -> Bool { @delay.guessed_ticks > 0 }
+
+// A step that has no force yet. `arrival` is the tick that reached its target, once one has.
+pub data OpenStep { target: Position, delay: Delay, arrival: Size? = none }
+
+pub type RigFault = wrong_tick
+
+pub type StepRefusal = wrong_step | changed_target | outside_travel
+
+// Ticks and steps are numbered from 1.
+pub type Run {
+  pub readonly motion: Motion,
+  pub readonly ticks: Size = 0,           // how many targets the rig has been given
+  pub readonly measured_ticks: Size = 0,  // how many of those it has reported a force for
+  pub readonly steps: List<Step> = [],
+  pub readonly open_step: OpenStep? = none,
+  targets: ProofOnly<List<Int>> = proof_only([]),  // of every tick
+  forces: ProofOnly<List<Int>> = proof_only([]),   // of every measured tick
+}
+  claim @targets.size == @ticks and @forces.size == @measured_ticks and @measured_ticks <= @ticks
+
+  // Each step has one force, which was measured when the rig was commanded to that step's target.
+  claim every index, step in @steps {
+    step.number == index + 1
+      and 1 <= step.tick <= @measured_ticks
+      and @targets.get(step.tick - 1) == step.target
+      and @forces.get(step.tick - 1) == step.force
+  }
+
+  // The rig is either on its way to an open step's target, or has yet to report the force there.
+  claim match @open_step {
+    none => @motion.destination() is none
+    some(open) => match open.arrival {
+      none => @motion.destination() == open.target
+      some(tick) => @motion.destination() is none
+        and @measured_ticks < tick <= @ticks
+        and @targets.get(tick - 1) == open.target
+    }
+  }
+
+  // The ticks since the rig reached the model's latest target are guessed up to the allowed number,
+  // and no further.
+  claim if waiting_since(@steps, @open_step) is some(tick) {
+    @motion.guessed_ticks == min(@ticks - tick, @motion.pace.guess_ticks)
+  } else {
+    @motion.guessed_ticks == 0
+  }
+
+spec fn waiting_since(steps: [Step], open_step: OpenStep?) -> Size? {
+  if open_step is some(open) { open.arrival } else { steps.last()?.tick }
+}
+
+pub fn Run.new(actuator: Actuator, pace: Pace) -> Run { Run { motion: Motion(actuator, pace) } }
+
+// Returns the rig's target for its next tick.
+pub fn Run.tick(edit self, number: Size) -> (Position, Mode) {
+  claim succeeds == (number == old @ticks + 1)
+  claim @motion.actuator.limits == old @motion.actuator.limits
+  claim if succeeds {
+    (target, mode) = result
+    limits = @motion.actuator.limits
+    previous = (old self).motion.position()
+    @targets == old @targets + [target]
+      and target == @motion.position()
+      and limits.low <= target <= limits.high
+      and (target - previous).abs() <= limits.max_per_tick
+      and @motion.guessed_ticks == old @motion.guessed_ticks + (if mode.is_guess { 1 } else { 0 })
+  }
+
+  // A rig that has waited for longer than it may guess doesn't move.
+  claim if succeeds and waiting_since(old @steps, old @open_step) is some(tick) {
+    number - tick <= @motion.pace.guess_ticks or result == ((old self).motion.position(), :hold)
+  }
+
+  if number != @ticks + 1 { fail RigFault.wrong_tick }
+  mode = if @steps.is_empty() and @open_step is none { Mode.hold } else { @motion.tick() }
+  if mode is :arrive and edit @open_step is some(open) { open.arrival = number }
+  target = @motion.position()
+  @ticks = number
+  @targets = proof_only(@targets + [target])
+  (target, mode)
+}
+
+// Takes the force that the rig measured at a tick. Returns whether it was the open step's.
+pub fn Run.measure(edit self, tick: Size, force: Force) -> Bool {
+  claim succeeds == (tick == old @measured_ticks + 1 and tick <= @ticks)
+  claim if succeeds { @forces == old @forces + [force] }
+  claim if succeeds and old @open_step is some(open) and open.arrival == tick {
+    step = Step { number: old @steps.size + 1, target: open.target, tick, force, delay: open.delay }
+    result and @steps == old @steps + [step] and @open_step is none
+  } else {
+    @steps == old @steps and @open_step == old @open_step
+  }
+
+  if tick != @measured_ticks + 1 or tick > @ticks { fail RigFault.wrong_tick }
+  @measured_ticks = tick
+  @forces = proof_only(@forces + [force])
+  open = @open_step else return false
+  if open.arrival != tick { return false }
+  @steps.push(Step { number: @steps.size + 1, target: open.target, tick, force, delay: open.delay })
+  @open_step = none
+  true
+}
+
+// Takes the model's target for a step. A model that lost its connection may send a step again,
+// which changes nothing.
+pub fn Run.request(edit self, number: Size, target: Int) {
+  spec is_next = number == old @steps.size + 1 and old @open_step is none
+  claim @steps == old @steps and @motion.actuator == old @motion.actuator
+  claim if is_next { succeeds == @motion.actuator.limits.is_in_travel(target) }
+  claim if succeeds { @target_of(number) == target }
+  claim if succeeds and is_next {
+    @open_step?.delay.guessed_ticks == old @motion.guessed_ticks
+  } else {
+    identical(self, old self)
+  }
+
+  if @target_of(number) is some(earlier) {
+    if earlier != target { fail StepRefusal.changed_target }
+    return
+  }
+
+  if number != @steps.size + 1 { fail StepRefusal.wrong_step }
+  if not @motion.actuator.limits.is_in_travel(target) { fail StepRefusal.outside_travel }
+  @open_step = OpenStep { target, delay: @delay_of(target) }
+  @motion.head_for(target)
+}
+
+// Returns the step once it has its force.
+pub fn Run.step(self, number: Size) -> Step? { @steps.get(number - 1) }
+
+fn Run.target_of(self, number: Size) -> Int? {
+  if number == @steps.size + 1 { @open_step?.target } else { @step(number)?.target }
+}
+
+// Measures the wait for the next step, now that its target has come.
+fn Run.delay_of(self, target: Position) -> Delay {
+  proved require @open_step is none
+
+  previous = @steps.last() else return Delay {}  // The first step may come at any time.
+  guessed_ticks = @motion.guessed_ticks
+  held_ticks = @ticks - previous.tick - guessed_ticks
+  if guessed_ticks == 0 { return Delay { held_ticks } }
+  Delay {
+    guessed_ticks,
+    held_ticks,
+    error: @motion.trend.predicted_target() - target,
+    gap: @motion.position() - target,
+  }
+}

@@ -1,0 +1,130 @@
+import ./actuator { Limits }
+
+const limits = Limits { low: -5000, high: 8000, max_per_tick: 500 }
+
+fn new_run(pace: Pace = Pace { step_ticks: 4, guess_ticks: 6 }) -> Run {
+  Run(Actuator.at(0, limits) else panic("0 is outside"), pace)
+}
+
+// Plays a rig whose force is a hundred times the tick's number.
+fn Run.play(edit self, count: Int) {
+  for _ in 0..count {
+    _ = @tick(@ticks + 1)
+    _ = @measure(@ticks, 100 * @ticks)
+  }
+}
+
+test "the rig holds until the first step, which isn't late" {
+  var run = new_run()
+  for number in 1..=9 { expect run.tick(number) == (0, :hold) }
+  run.request(1, 160)
+  expect run.open_step?.delay == Delay {}
+}
+
+test "a step gets the force of the tick that arrived, even if that's reported late" {
+  var run = new_run()
+  run.request(1, 160)
+  run.play(3)
+  expect run.tick(4) == (160, :arrive)
+  expect run.tick(5).1 == :extend
+  expect run.step(1) is none
+  expect run.measure(4, -7)
+  expect not run.measure(5, 99)
+  expect run.steps == [Step { number: 1, target: 160, tick: 4, force: -7, delay: Delay {} }]
+}
+
+test "a guess that happens to pass the target doesn't supply the force" {
+  var run = new_run()
+  for index, target in [160, 640, 1440] {
+    run.request(index + 1, target)
+    run.play(4)
+  }
+
+  run.play(9)  // Tick 13 is at 1690. The curve leads to 2560, and the rig holds at 2700.
+  run.request(4, 1690)
+  run.play(6)
+  delay = Delay { guessed_ticks: 6, held_ticks: 3, error: 2560 - 1690, gap: 2700 - 1690 }
+  expect run.step(4) == Step { number: 4, target: 1690, tick: 27, force: 2700, delay }
+}
+
+test "a late step isn't guessed if the rig allows no guessing" {
+  var run = new_run(Pace { step_ticks: 4, guess_ticks: 0 })
+  run.request(1, 160)
+  run.play(7)
+  run.request(2, 0)
+  expect run.open_step?.delay == Delay { held_ticks: 3 }
+}
+
+test "ticks and forces have to come in order" {
+  var run = new_run()
+  run.play(2)
+  for number in [0, 2, 4] { expect run.tick(number) fails :wrong_tick }
+  for number in [0, 2, 3] { expect run.measure(number, 0) fails :wrong_tick }
+}
+
+test "steps come one at a time, inside the travel, and can be repeated but not changed" {
+  var run = new_run()
+  for target in [-5001, 8001, Int.min_value()] {
+    expect run.request(1, target) fails :outside_travel
+  }
+
+  run.request(1, 8000)
+  for number in [0, 2] { expect run.request(number, 0) fails :wrong_step }
+  for _ in 0..2 {
+    run.request(1, 8000)
+    expect run.request(1, 7999) fails :changed_target
+    run.play(30)
+  }
+
+  expect run.steps.size == 1 and run.open_step is none
+}
+
+type Few = Int where 0 <= it <= 9
+type Target = Int where -5000 <= it <= 8000
+type Event = ticks(Few) | forces(Few) | step(Target)
+
+// This judges the run only by what the rig and the model see.
+test "the rules hold in any order of ticks, forces and steps" (
+  events: [Event],
+  extra_step_ticks: Few,
+  guess_ticks: Few,
+) {
+  var run = new_run(Pace { step_ticks: 1 + extra_step_ticks, guess_ticks })
+  var path: List<Int> = [0], targets: List<Int> = [0, 0, 0], delays = List<Delay>()
+  var guessed_ticks = 0, held_ticks = 0
+  for event in events + List.filled(9, Event.ticks(9)) {
+    match event {
+      :ticks(count) => for _ in 0..count {
+        (position, mode) = run.tick(path.size)
+        moved = (position - path[path.size - 1]).abs()
+        expect -5000 <= position <= 8000 and moved <= (if mode is :hold { 0 } else { 500 })
+        if mode is :extend | :slow { guessed_ticks += 1 }
+        if mode is :hold and not delays.is_empty() { held_ticks += 1 }
+        expect guessed_ticks <= guess_ticks
+        path.push(position)
+      }
+      :forces(count) => for _ in 0..min(count, run.ticks - run.measured_ticks) {
+        _ = run.measure(run.measured_ticks + 1, run.measured_ticks + 1)
+      }
+      :step(target) => if run.steps.size == delays.size {
+        run.request(delays.size + 1, target)
+        [.., a, b, c] = targets else panic("it starts with three")
+        var delay = Delay { guessed_ticks, held_ticks }
+        if guessed_ticks > 0 {
+          delay.error = a - 3 * b + 3 * c - target
+          delay.gap = path[path.size - 1] - target
+        }
+
+        delays.push(delay)
+        targets.push(target)
+        guessed_ticks = 0
+        held_ticks = 0
+      }
+    }
+  }
+
+  // Each force is the number of its tick, so it says where the rig was.
+  for tick in run.measured_ticks + 1..=run.ticks { _ = run.measure(tick, tick) }
+  expect run.steps.map(step => path[step.force]) == targets[3..]
+  expect run.steps.map(step => step.delay) == delays
+}
