@@ -8,6 +8,7 @@ import net
 import tasks
 import server/config
 import server/listener
+import ./lab
 import ./talk
 
 data Options is cli.Cli {
@@ -22,13 +23,15 @@ fn main() {
     fail config.invalid("TOKENS", "needs a token for rig and one for model")
   }
 
-  has_listened = listener.serve(
-    address.host,
-    address.port,
-    talk.options,
-    port => Console.line("listening on {address.line_with_port(port)}"),
-    connection => talk.handle_connection(edit connection, tokens),
-    talk.send_goodbye,
-  )
-  if not has_listened { tasks.quit(1) }
+  with lab.Shared = lab.new() {
+    has_listened = listener.serve(
+      address.host,
+      address.port,
+      talk.options,
+      port => Console.line("listening on {address.line_with_port(port)}"),
+      connection => talk.handle_connection(edit connection, tokens),
+      talk.send_goodbye,
+    )
+    if not has_listened { tasks.quit(1) }
+  }
 }

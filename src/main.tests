@@ -1,5 +1,6 @@
 // These tests run the real main on a simulated network and clock.
-import server/scenarios { checkpoint, send_sigterm, write_bytes }
+import tasks
+import server/scenarios { checkpoint, close, send_sigterm, wait, write_bytes }
 
 with scenarios
 
@@ -26,6 +27,13 @@ fn login(connection: Str, name: Str) {
   expect send(connection, "login {token_of(name)}\n") == "welcome {name}\n"
 }
 
+const declaration = "start position=0 low=-5000 high=8000 speed=500000 rate=1000 step=4 guess=6\n"
+
+fn start_rig(run: Int = 1) {
+  login("rig", "rig")
+  expect send("rig", declaration) == "run {run}\n"
+}
+
 test "a token says who a client is" {
   with_relay(() => {
     for name in ["rig", "model", "ann"] { login(name, name) }
@@ -47,5 +55,48 @@ test "a shutdown doesn't wait for an idle client" {
     send_sigterm()
     expect since.exit_codes() == [0]
     expect checkpoint().at - since.at < 1000
+  })
+}
+
+test "the rig gets a target for each tick, though there's no model" {
+  with_relay(() => {
+    start_rig()
+    expect send("rig", "tick 1\nforce 1 0\ntick 2\n") == "target 1 0 hold\ntarget 2 0 hold\n"
+  })
+}
+
+test "the rig has to declare its limits before it ticks" {
+  with_relay(() => {
+    login("rig", "rig")
+    expect last_words("rig", "tick 1\n") == "end bad_start\n"
+  })
+}
+
+test "a rig that loses count or talks nonsense ends its run" {
+  (line, reason) =
+    each(("tick 2", "wrong_tick"), ("force 1 0", "wrong_tick"), ("step 1 0", "bad_line"))
+  with_relay(() => {
+    start_rig()
+    expect last_words("rig", "{line}\n") == "end {reason}\n"
+    start_rig(run: 2)
+  })
+}
+
+test "a rig that hangs up or falls silent makes way for the next run" {
+  with_relay(() => {
+    start_rig()
+    close("rig")
+    start_rig(run: 2)
+    wait(61s)
+    expect last_words("rig", "") == "end silent\n"
+    start_rig(run: 3)
+  })
+}
+
+test "of rigs that start at once, only one gets a run" {
+  with_relay(() => {
+    for i in 0..3 { login("rig-{i}", "rig") }
+    replies = simulate(only: [], () => tasks.map_index(3, i => send("rig-{i}", declaration)))
+    expect replies.sorted() == ["end rig_busy\n", "end rig_busy\n", "run 1\n"]
   })
 }

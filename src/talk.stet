@@ -4,8 +4,8 @@ import tasks
 import server/auth_throttle
 import server/config
 import server/listener { Connection }
-
-const max_line_size = 512
+import ./protocol
+import ./rig_talk
 
 pub const options: listener.Options = listener.Options {
   files_per_connection: 0,
@@ -14,7 +14,7 @@ pub const options: listener.Options = listener.Options {
 }
 
 pub fn handle_connection(edit connection: Connection, tokens: config.Tokens) {
-  line = next_line(edit connection)
+  line = protocol.next_line(edit connection)
   ["login", token] = line.words().list() else return connection.send("end bad_line\n")
   name = match auth_throttle.verify_token_text(connection.socket, token, tokens) {
     :valid(owner) => owner
@@ -23,11 +23,7 @@ pub fn handle_connection(edit connection: Connection, tokens: config.Tokens) {
   }
 
   connection.send("welcome {name}\n")
-}
-
-fn next_line(edit connection: Connection) -> Text {
-  connection.mark_idle()  // A shutdown doesn't wait for a connection that is between requests.
-  connection.read_line(max_line_size).utf8_lossy()
+  if name == "rig" { rig_talk.serve(edit connection) }
 }
 
 // The listener calls this whenever a connection ends, unless handle_connection returned normally.

@@ -1,0 +1,68 @@
+// The lines that clients send and are sent. README.md describes them.
+import server/listener { Connection }
+import ./actuator { Actuator, Limits, Position, Speed }
+import ./curve { StepTicks }
+import ./motion { GuessTicks, Mode, Pace }
+import ./run { Force }
+
+const max_line_size = 512
+
+pub fn next_line(edit connection: Connection) -> Text {
+  connection.mark_idle()  // A shutdown doesn't wait for a connection that is between requests.
+  connection.read_line(max_line_size).utf8_lossy()
+}
+
+// Reads the rig's declaration. Its fields may be in any order, but each has to be there once.
+pub fn parse_start(line: Str) -> (Actuator, Pace)? {
+  words = line.words().list()
+  if words is not ["start", _, _, _, _, _, _, _] { return none }
+  ticks_per_second = try field(words, "rate")
+  if ticks_per_second < 1 { return none }
+  limits = Limits {
+    low: try Position.of(try field(words, "low")),
+    high: try Position.of(try field(words, "high")),
+    max_per_tick: try speed_per_tick(try Speed.of(try field(words, "speed")), ticks_per_second),
+  }
+
+  pace = Pace {
+    step_ticks: try StepTicks.of(try field(words, "step")),
+    guess_ticks: try GuessTicks.of(try field(words, "guess")),
+  }
+
+  (try Actuator.at(try Position.of(try field(words, "position")), limits), pace)
+}
+
+fn field(words: [Str], name: Str) -> Int? {
+  for word in words {
+    (key, value) = word.cut('=')
+    if key == name { return (try value).to_int() }
+  }
+
+  none
+}
+
+fn speed_per_tick(per_second: Speed, ticks_per_second: Int) -> Speed? {
+  require ticks_per_second >= 1
+  claim (result is none) == (per_second < ticks_per_second)
+  claim if result is some(per_tick) {
+    per_tick * ticks_per_second <= per_second < (per_tick + 1) * ticks_per_second
+  }
+
+  Speed.of(per_second / ticks_per_second)
+}
+
+pub type RigCommand = tick(number: Size) | force(tick: Size, force: Force)
+
+pub fn parse_rig_command(line: Str) -> RigCommand? {
+  match line.words().list() {
+    ["tick", number] => :tick(try parse_number(number))
+    ["force", tick, force] => :force(try parse_number(tick), try force.to_int())
+    else => none
+  }
+}
+
+fn parse_number(word: Str) -> Size? { Size.of(try word.to_int()) }
+
+pub fn target_line(tick: Size, target: Position, mode: Mode) -> Text {
+  "target {tick} {target} {mode.name}\n"
+}

@@ -1,0 +1,36 @@
+const declaration = "start position=7 low=-50 high=80 speed=2999 rate=1000 step=4 guess=6"
+
+test "a declaration's speed is rounded down to a whole distance for each tick" {
+  (actuator, pace) = parse_start(declaration) else panic("it was refused")
+  expect actuator.position == 7
+  expect actuator.limits == Limits { low: -50, high: 80, max_per_tick: 2 }
+  expect pace == Pace { step_ticks: 4, guess_ticks: 6 }
+}
+
+test "a declaration's fields may be in any order" {
+  reordered = "start guess=6 step=4 rate=1000 speed=2999 high=80 low=-50 position=7"
+  expect parse_start(reordered) == parse_start(declaration)
+}
+
+test "a declaration that's incomplete or makes no sense is refused" {
+  (good, bad) = each(
+    ("position=7", "position=81"),
+    ("low=-50", "low=-100000000001"),
+    ("speed=2999", "speed=999"),
+    ("speed=2999 rate=1000", "speed=-2999 rate=-1000"),
+    ("rate=1000", "rate=0"),
+    ("step=4", "step=0"),
+    ("step=4", "step=4.5"),
+    ("guess=6", "guess=-1"),
+    ("guess=6", ""),
+    ("guess=6", "step=4"),
+    ("guess=6", "guess=6 high=90"),
+  )
+  expect parse_start(declaration.replace(good, bad)) is none
+}
+
+test "the rig's lines hold whole numbers" {
+  expect parse_rig_command("tick 3") == :tick(3)
+  expect parse_rig_command("force 3 -20") == :force(3, -20)
+  expect parse_rig_command(each("", "tick -1", "force 3", "force 3 NaN", "force 3 1.5")) is none
+}

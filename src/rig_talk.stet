@@ -1,0 +1,41 @@
+// The conversation with the rig. The rig is the clock, so each of its ticks is answered at once.
+import server/listener { Connection }
+import ./lab { RunId, Shared }
+import ./protocol { RigCommand }
+
+// However the rig's connection ends, this is dropped, and that ends its run.
+unique type LiveRun { id: RunId } cleanup end_run(id)
+
+fn end_run(id: RunId) {
+  Shared.end(id)
+  Log.line("run {id} ended")
+}
+
+pub fn serve(edit connection: Connection) {
+  (actuator, pace) = protocol.parse_start(protocol.next_line(edit connection))
+    else return connection.send("end bad_start\n")
+  id = Shared.start(actuator, pace) catch refusal { return connection.send("end {refusal}\n") }
+  run = LiveRun { id }
+  Log.line("run {id} started")
+  connection.send("run {id}\n")
+  loop {
+    command = protocol.parse_rig_command(protocol.next_line(edit connection))
+      else return connection.send("end bad_line\n")
+    reply = answer(run.id, command) catch fault { return connection.send("end {fault}\n") }
+    if reply is some(line) { connection.send(line) }
+  }
+}
+
+// It uses only Shared, which can't wait, so nothing that the model does can hold up a tick.
+fn answer(id: RunId, command: RigCommand) -> Text? uses Shared {
+  match command {
+    :tick(number) => {
+      (target, mode) = Shared.tick(id, number)
+      protocol.target_line(number, target, mode)
+    }
+    :force(tick, force) => {
+      Shared.measure(id, tick, force)
+      none
+    }
+  }
+}
