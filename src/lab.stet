@@ -2,19 +2,33 @@
 // slow, and so a panic here would end the whole relay.
 must only panic explicitly
 
+import tasks
+import server/config
 import ./actuator { Actuator, Position }
 import ./motion { Mode, Pace }
-import ./run { Force, RigFault, Run }
+import ./run { Force, RigFault, Run, Step, StepRefusal }
 
-pub shared port Shared = Lab { start, end, tick, measure }
+// Woken when a run starts or ends, and when a step gets its force.
+pub const changed = tasks.Notify.new()
+
+const max_past_runs = 16
+const bytes_per_step = 64
+
+pub shared port Shared = Lab { start, end, tick, measure, briefing, request, step, is_live }
 
 pub type RunId = Int
 
-pub type LabRefusal = rig_busy | run_ended
+pub type LabRefusal = rig_busy | run_ended | out_of_memory
+
+// What a model needs to know to take part in a run. `next_step` is the first that has no force.
+pub data Briefing { id: RunId, next_step: Int, actuator: Actuator, pace: Pace }
+
+data PastRun { id: RunId, run: Run }
 
 pub type Lab {
-  live: Run? = none,     // the run of the rig that's connected
-  latest_id: RunId = 0,  // which is the live run's, if there is one
+  live: Run? = none,         // the run of the rig that's connected
+  latest_id: RunId = 0,      // which is the live run's, if there is one
+  past: List<PastRun> = [],  // oldest first
 }
 
 pub fn new() -> Lab { Lab {} }
@@ -26,15 +40,29 @@ pub fn Lab.start(edit self, actuator: Actuator, pace: Pace) -> RunId fails LabRe
   if @live is not none { fail LabRefusal.rig_busy }
   @latest_id += 1
   @live = Run(actuator, pace)
+  changed.wake_all()
   @latest_id
 }
 
 pub fn Lab.end(edit self, id: RunId) {
-  if id == @latest_id { @live = none }
+  if id != @latest_id { return }
+  run = @live.take() else return
+  changed.wake_all()
+
+  // A rig that keeps dialing in mustn't push out the runs that have something to show.
+  if not run.has_begun() { return }
+  if @past.size >= max_past_runs { _ = @past.remove(0) }
+  @past.push(PastRun { id, run })
 }
+
+pub fn Lab.is_live(self, id: RunId) -> Bool { @live_run(id) is not none }
 
 fn Lab.live_run(self, id: RunId) -> edit Run? {
   if id == @latest_id and edit @live is some(run) { run } else { none }
+}
+
+fn Lab.run(self, id: RunId) -> read Run? {
+  @live_run(id) else @past.first_where(past => past.id == id)?.run
 }
 
 pub fn Lab.tick(edit self, id: RunId, number: Size) -> (Position, Mode)
@@ -45,5 +73,32 @@ pub fn Lab.tick(edit self, id: RunId, number: Size) -> (Position, Mode)
 
 pub fn Lab.measure(edit self, id: RunId, tick: Size, force: Force) fails LabRefusal | RigFault {
   edit run = @live_run(id) else fail LabRefusal.run_ended
-  _ = run.measure(tick, force)
+  if run.measure(tick, force) { changed.wake_all() }
 }
+
+pub fn Lab.briefing(self) -> Briefing? {
+  run = try @live
+  Briefing {
+    id: @latest_id,
+    next_step: run.steps.size + 1,
+    actuator: run.motion.actuator,
+    pace: run.motion.pace,
+  }
+}
+
+pub fn Lab.request(edit self, id: RunId, number: Size, target: Int) fails LabRefusal | StepRefusal {
+  // A step that was meant for an earlier run never moves the rig.
+  claim if id != old @latest_id { fails and identical(self, old self) }
+
+  edit run = @live_run(id) else fail LabRefusal.run_ended
+
+  // The list of steps may have to double in size.
+  if number > run.steps.size
+      and not config.has_memory_for_growth(2 * bytes_per_step * run.steps.size) {
+    fail LabRefusal.out_of_memory
+  }
+
+  run.request(number, target)
+}
+
+pub fn Lab.step(self, id: RunId, number: Size) -> Step? { (try @run(id)).step(number) }

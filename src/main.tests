@@ -16,6 +16,8 @@ fn send(connection: Str, text: Str) -> Text {
   write_bytes(connection, text, 1s).bytes().utf8_lossy()
 }
 
+fn receive(connection: Str) -> Text { send(connection, "") }
+
 // Returns the last thing that the relay says, after which it must have hung up.
 fn last_words(connection: Str, text: Str) -> Text {
   reply = write_bytes(connection, text, 1s)
@@ -33,6 +35,20 @@ fn start_rig(run: Int = 1) {
   login("rig", "rig")
   expect send("rig", declaration) == "run {run}\n"
 }
+
+fn join_model(connection: Str = "model") {
+  login(connection, "model")
+  expect send(connection, "join\n").starts_with("run ")
+}
+
+// Plays those ticks of a rig whose force is a hundred times the tick's number.
+fn play_ticks(first: Int, last: Int) -> ignorable Text {
+  var lines = ""
+  for tick in first..=last { lines.add("tick {tick}\nforce {tick} {100 * tick}\n") }
+  send("rig", lines)
+}
+
+const first_force = "force 1 400 tick=4 guessed=0 held=0 error=0 gap=0\n"
 
 test "a token says who a client is" {
   with_relay(() => {
@@ -98,5 +114,136 @@ test "of rigs that start at once, only one gets a run" {
     for i in 0..3 { login("rig-{i}", "rig") }
     replies = simulate(only: [], () => tasks.map_index(3, i => send("rig-{i}", declaration)))
     expect replies.sorted() == ["end rig_busy\n", "end rig_busy\n", "run 1\n"]
+  })
+}
+
+test "a model that dials in first waits for the rig" {
+  with_relay(() => {
+    login("model", "model")
+    expect send("model", "join\n") == ""
+    wait(2m)
+    start_rig()
+    expect receive("model") == "run 1 next=1 position=0 low=-5000 high=8000 step=4 guess=6\n"
+  })
+}
+
+test "the model gets one force for a step, once the rig has measured it at the target" {
+  with_relay(() => {
+    start_rig()
+    join_model()
+    expect send("model", "step 1 160\n") == ""
+    expect play_ticks(1, 3) == "target 1 13 move\ntarget 2 50 move\ntarget 3 103 move\n"
+    expect send("rig", "tick 4\n") == "target 4 160 arrive\n"
+    expect receive("model") == ""
+    expect send("rig", "force 4 400\n") == ""
+    expect receive("model") == first_force
+    play_ticks(5, 20)
+    expect receive("model") == ""
+  })
+}
+
+test "a model may think for minutes while the rig holds" {
+  with_relay(() => {
+    start_rig()
+    join_model()
+    _ = send("model", "step 1 160\n")
+    play_ticks(1, 10)
+    expect receive("model") == first_force
+    for tick in 11..=16 {
+      wait(30s)
+      expect play_ticks(tick, tick) == "target {tick} 520 hold\n"
+    }
+
+    _ = send("model", "step 2 640\n")
+    play_ticks(17, 22)
+    expect receive("model") == "force 2 2200 tick=22 guessed=6 held=6 error=-160 gap=-120\n"
+  })
+}
+
+test "a refused step doesn't move the rig, and the model may try again" {
+  with_relay(() => {
+    start_rig()
+    login("model", "model")
+    expect send("model", "step 1 160\n") == "error not_joined\n"
+    _ = send("model", "join\n")
+    expect send("model", "step 1 8001\nstep 2 160\n") == "error outside_travel\nerror wrong_step\n"
+    expect play_ticks(1, 1) == "target 1 0 hold\n"
+    _ = send("model", "step 1 8000\n")
+    expect play_ticks(2, 19).ends_with("target 19 8000 arrive\n")
+  })
+}
+
+test "the model can't speak for the rig" {
+  with_relay(() => {
+    start_rig()
+    join_model()
+    expect last_words("model", "tick 1\n") == "end bad_line\n"
+  })
+}
+
+test "a model that loses its connection gets its force by repeating the step" {
+  ticks_while_away = each(1, 4, 15)
+  with_relay(() => {
+    start_rig()
+    join_model()
+    _ = send("model", "step 1 160\n")
+    close("model")
+    play_ticks(1, ticks_while_away)
+    join_model()
+    expect send("model", "step 1 161\n") == "error changed_target\n"
+    early = send("model", "step 1 160\n")
+    play_ticks(ticks_while_away + 1, 30)
+    expect early + receive("model") == first_force
+  })
+}
+
+test "of models that send different targets at once, only the one that the rig went to gets a force" {
+  with_relay(() => {
+    start_rig()
+    for i in 0..3 { join_model("model-{i}") }
+    replies = simulate(only: [], () => tasks.map_index(3, i => send("model-{i}", "step 1 {i}\n")))
+    expect replies.sorted() == ["", "error changed_target\n", "error changed_target\n"]
+    winner = replies.find("") else panic("one was accepted")
+    expect play_ticks(1, 4).ends_with("target 4 {winner} arrive\n")
+    for i in 0..3 {
+      expect receive("model-{i}") == if i == winner { first_force } else { "" }
+    }
+  })
+}
+
+test "the rig's last force reaches the model, though its run ends at once" {
+  with_relay(() => {
+    start_rig()
+    join_model()
+    _ = send("model", "step 1 160\n")
+    play_ticks(1, 3)
+    simulate(only: [], () => { _ = last_words("rig", "tick 4\nforce 4 400\ntick 9\n") })
+    expect receive("model") == first_force
+  })
+}
+
+test "the model is told when the rig is lost, and its steps don't reach the next run" {
+  with_relay(() => {
+    start_rig()
+    join_model()
+    _ = send("model", "step 1 160\n")
+    close("rig")
+    expect receive("model") == "error run_ended\n"
+    start_rig(run: 2)
+    expect send("model", "step 1 160\n") == "error run_ended\n"
+    expect play_ticks(1, 1) == "target 1 0 hold\n"
+    expect send("model", "join\n").starts_with("run 2 next=1 ")
+  })
+}
+
+test "a shutdown tells the rig and a waiting model" {
+  with_relay(() => {
+    start_rig()
+    join_model()
+    _ = send("model", "step 1 160\n")
+    since = checkpoint()
+    send_sigterm()
+    expect since.exit_codes() == [0]
+    for name in ["rig", "model"] { expect last_words(name, "") == "end shutdown\n" }
   })
 }

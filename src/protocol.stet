@@ -2,8 +2,9 @@
 import server/listener { Connection }
 import ./actuator { Actuator, Limits, Position, Speed }
 import ./curve { StepTicks }
+import ./lab { Briefing }
 import ./motion { GuessTicks, Mode, Pace }
-import ./run { Force }
+import ./run { Delay, Force, Step }
 
 const max_line_size = 512
 
@@ -61,8 +62,32 @@ pub fn parse_rig_command(line: Str) -> RigCommand? {
   }
 }
 
+pub type ModelCommand = join | step(number: Size, target: Int)
+
+pub fn parse_model_command(line: Str) -> ModelCommand? {
+  match line.words().list() {
+    ["join"] => :join
+    ["step", number, target] => :step(try parse_number(number), try target.to_int())
+    else => none
+  }
+}
+
 fn parse_number(word: Str) -> Size? { Size.of(try word.to_int()) }
 
 pub fn target_line(tick: Size, target: Position, mode: Mode) -> Text {
   "target {tick} {target} {mode.name}\n"
+}
+
+pub fn briefing_line(briefing: Briefing) -> Text {
+  Briefing { id, next_step, actuator, pace } = briefing
+  travel = "position={actuator.position} low={actuator.limits.low} high={actuator.limits.high}"
+  "run {id} next={next_step} {travel} step={pace.step_ticks} guess={pace.guess_ticks}\n"
+}
+
+pub fn force_line(step: Step) -> Text {
+  "force {step.number} {step.force} tick={step.tick} {delay_fields(step.delay)}\n"
+}
+
+fn delay_fields(delay: Delay) -> Text {
+  "guessed={delay.guessed_ticks} held={delay.held_ticks} error={delay.error} gap={delay.gap}"
 }

@@ -74,6 +74,9 @@ spec fn waiting_since(steps: [Step], open_step: OpenStep?) -> Size? {
 
 pub fn Run.new(actuator: Actuator, pace: Pace) -> Run { Run { motion: Motion(actuator, pace) } }
 
+// Whether the model has sent a step. Until then there's no curve to extend.
+pub fn Run.has_begun(self) -> Bool { not @steps.is_empty() or @open_step is not none }
+
 // Returns the rig's target for its next tick.
 pub fn Run.tick(edit self, number: Size) -> (Position, Mode) {
   claim succeeds == (number == old @ticks + 1)
@@ -95,7 +98,7 @@ pub fn Run.tick(edit self, number: Size) -> (Position, Mode) {
   }
 
   if number != @ticks + 1 { fail RigFault.wrong_tick }
-  mode = if @steps.is_empty() and @open_step is none { Mode.hold } else { @motion.tick() }
+  mode = if @has_begun() { @motion.tick() } else { Mode.hold }
   if mode is :arrive and edit @open_step is some(open) { open.arrival = number }
   target = @motion.position()
   @ticks = number

@@ -4,6 +4,7 @@ import tasks
 import server/auth_throttle
 import server/config
 import server/listener { Connection }
+import ./model_talk
 import ./protocol
 import ./rig_talk
 
@@ -24,6 +25,7 @@ pub fn handle_connection(edit connection: Connection, tokens: config.Tokens) {
 
   connection.send("welcome {name}\n")
   if name == "rig" { rig_talk.serve(edit connection) }
+  if name == "model" { model_talk.serve(edit connection) }
 }
 
 // The listener calls this whenever a connection ends, unless handle_connection returned normally.

@@ -1,0 +1,52 @@
+// The conversation with the model. A run keeps nothing about the model's connection, so a model
+// that loses it can dial in again, join, and repeat the step that it was waiting on.
+import server/listener { Connection, EndReason }
+import ./lab { RunId, Shared }
+import ./protocol
+
+pub fn serve(edit connection: Connection) {
+  connection.read_timeout = connection.idle_timeout
+  connection.idle_timeout = forever  // A step may take any time to compute.
+  var joined: RunId? = none
+  loop {
+    command = protocol.parse_model_command(protocol.next_line(edit connection))
+      else return connection.send("end bad_line\n")
+    match command {
+      :join => joined = join(edit connection)
+      :step(number, target) => match joined {
+        some(id) => take_step(edit connection, id, number, target)
+        none => connection.send("error not_joined\n")
+      }
+    }
+  }
+}
+
+// Waits for a rig, and tells the model where its run stands.
+fn join(edit connection: Connection) -> RunId {
+  loop {
+    if Shared.briefing() is some(briefing) {
+      connection.send(protocol.briefing_line(briefing))
+      return briefing.id
+    }
+
+    wait_until(edit connection, () => Shared.briefing() is not none)
+  }
+}
+
+// Sends one reply, which is the step's force or the reason that there's none.
+fn take_step(edit connection: Connection, id: RunId, number: Size, target: Int) {
+  Shared.request(id, number, target) catch refusal { return connection.send("error {refusal}\n") }
+  wait_until(edit connection, () => Shared.step(id, number) is not none or not Shared.is_live(id))
+  step = Shared.step(id, number) else return connection.send("error run_ended\n")
+  connection.send(protocol.force_line(step))
+}
+
+// Fails if the model hangs up or the relay shuts down first.
+fn wait_until(edit connection: Connection, is_ready: concurrent nonblocking fn() -> Bool) {
+  connection.flush()
+  connection.mark_idle()
+  while not is_ready() {
+    if listener.is_draining() { fail EndReason.draining }
+    if connection.wait_for(lab.changed, 250ms, is_ready) is :peer_closed { fail EndReason.closed }
+  }
+}
