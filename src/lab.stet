@@ -6,7 +6,7 @@ import tasks
 import server/config
 import ./actuator { Actuator, Position }
 import ./motion { Mode, Pace }
-import ./run { Force, RigFault, Run, Step, StepRefusal }
+import ./run { Force, Guess, RigFault, Run, Step, StepRefusal }
 
 // Woken when a run starts or ends, and when a step gets its force.
 pub const changed = tasks.Notify.new()
@@ -14,11 +14,23 @@ pub const changed = tasks.Notify.new()
 const max_past_runs = 16
 const bytes_per_step = 64
 
-pub shared port Shared = Lab { start, end, tick, measure, briefing, request, step, is_live }
+pub shared port Shared = Lab {
+  start,
+  end,
+  tick,
+  measure,
+  briefing,
+  request,
+  step,
+  is_live,
+  run_to_report,
+  step_count,
+  guess,
+}
 
 pub type RunId = Int
 
-pub type LabRefusal = rig_busy | run_ended | out_of_memory
+pub type LabRefusal = rig_busy | run_ended | no_such_run | out_of_memory
 
 // What a model needs to know to take part in a run. `next_step` is the first that has no force.
 pub data Briefing { id: RunId, next_step: Int, actuator: Actuator, pace: Pace }
@@ -102,3 +114,17 @@ pub fn Lab.request(edit self, id: RunId, number: Size, target: Int) fails LabRef
 }
 
 pub fn Lab.step(self, id: RunId, number: Size) -> Step? { (try @run(id)).step(number) }
+
+// The latest run that has any steps, or else the latest run.
+pub fn Lab.run_to_report(self) -> RunId {
+  if @live is some(run) and run.has_begun() { return @latest_id }
+  @past.last()?.id else @latest_id
+}
+
+pub fn Lab.step_count(self, id: RunId) -> Size fails LabRefusal {
+  (@run(id) else fail LabRefusal.no_such_run).step_count()
+}
+
+pub fn Lab.guess(self, id: RunId, number: Size) -> Guess? fails LabRefusal {
+  (@run(id) else fail LabRefusal.no_such_run).guess(number)
+}

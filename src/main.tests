@@ -247,3 +247,59 @@ test "a shutdown tells the rig and a waiting model" {
     for name in ["rig", "model"] { expect last_words(name, "") == "end shutdown\n" }
   })
 }
+
+test "the report lists just the guessed steps, even one that the rig never reached" {
+  with_relay(() => {
+    start_rig()
+    join_model()
+    _ = send("model", "step 1 160\n")
+    play_ticks(1, 5)
+    _ = send("model", "step 2 640\n")
+    play_ticks(6, 8)
+    _ = send("model", "step 3 1440\n")
+    play_ticks(9, 21)
+    _ = send("model", "step 4 2500\n")
+    close("rig")
+    expect receive("model") == "error run_ended\n"
+
+    report = """
+      guess 2 target=640 guessed=1 held=0 error=-160 gap=-415
+      guess 4 target=2500 guessed=6 held=3 error=60 gap=200
+      report 1 steps=4 guesses=2 worst_error=160
+
+      """
+    expect send("model", "report\n") == report
+    start_rig(run: 2)
+    login("ann", "ann")
+    expect send("ann", "report\n") == report
+    expect send("ann", "report 2\n") == "report 2 steps=0 guesses=0 worst_error=0\n"
+  })
+}
+
+test "the last 16 runs that had steps can be reported on" {
+  with_relay(() => {
+    login("model", "model")
+    expect send("model", "report\n") == "error no_such_run\n"
+    for run in 1..=19 {
+      start_rig(run)
+      if run <= 17 { _ = send("model", "join\nstep 1 0\n") }
+      close("rig")
+      _ = receive("model")
+    }
+
+    for run in [1, 18] {
+      expect send("model", "report {run}\n") == "error no_such_run\n"
+    }
+
+    expect send("model", "report 2\n") == "report 2 steps=1 guesses=0 worst_error=0\n"
+    expect send("model", "report\n") == "report 17 steps=1 guesses=0 worst_error=0\n"
+  })
+}
+
+test "an observer can't move the rig or start a run" {
+  line = each("join\n", "step 1 160\n", "tick 1\n", declaration)
+  with_relay(() => {
+    login("ann", "ann")
+    expect last_words("ann", line) == "end bad_line\n"
+  })
+}

@@ -3,6 +3,7 @@
 import server/listener { Connection, EndReason }
 import ./lab { RunId, Shared }
 import ./protocol
+import ./report
 
 pub fn serve(edit connection: Connection) {
   connection.read_timeout = connection.idle_timeout
@@ -13,6 +14,7 @@ pub fn serve(edit connection: Connection) {
       else return connection.send("end bad_line\n")
     match command {
       :join => joined = join(edit connection)
+      :report(id) => report.send(edit connection, id)
       :step(number, target) => match joined {
         some(id) => take_step(edit connection, id, number, target)
         none => connection.send("error not_joined\n")

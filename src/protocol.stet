@@ -2,9 +2,9 @@
 import server/listener { Connection }
 import ./actuator { Actuator, Limits, Position, Speed }
 import ./curve { StepTicks }
-import ./lab { Briefing }
+import ./lab { Briefing, RunId }
 import ./motion { GuessTicks, Mode, Pace }
-import ./run { Delay, Force, Step }
+import ./run { Delay, Force, Guess, Step }
 
 const max_line_size = 512
 
@@ -62,12 +62,14 @@ pub fn parse_rig_command(line: Str) -> RigCommand? {
   }
 }
 
-pub type ModelCommand = join | step(number: Size, target: Int)
+pub type ModelCommand = join | step(number: Size, target: Int) | report(RunId?)
 
 pub fn parse_model_command(line: Str) -> ModelCommand? {
   match line.words().list() {
     ["join"] => :join
     ["step", number, target] => :step(try parse_number(number), try target.to_int())
+    ["report"] => :report(none)
+    ["report", id] => :report(try parse_number(id))
     else => none
   }
 }
@@ -86,6 +88,10 @@ pub fn briefing_line(briefing: Briefing) -> Text {
 
 pub fn force_line(step: Step) -> Text {
   "force {step.number} {step.force} tick={step.tick} {delay_fields(step.delay)}\n"
+}
+
+pub fn guess_line(number: Size, guess: Guess) -> Text {
+  "guess {number} target={guess.target} {delay_fields(guess.delay)}\n"
 }
 
 fn delay_fields(delay: Delay) -> Text {

@@ -20,10 +20,11 @@ pub type Offset = Int where -800_000_000_000 <= it <= 800_000_000_000
 // A step that has its force, which the rig measured at `tick`.
 pub data Step { number: Size, target: Position, tick: Size, force: Force, delay: Delay }
 
-pub fn Step.was_guessed(self) -> Bool { @delay.guessed_ticks > 0 }
-
 // A step that has no force yet. `arrival` is the tick that reached its target, once one has.
 pub data OpenStep { target: Position, delay: Delay, arrival: Size? = none }
+
+// A step whose target came after the relay had begun to guess.
+pub data Guess { target: Position, delay: Delay }
 
 pub type RigFault = wrong_tick
 
@@ -74,8 +75,13 @@ spec fn waiting_since(steps: [Step], open_step: OpenStep?) -> Size? {
 
 pub fn Run.new(actuator: Actuator, pace: Pace) -> Run { Run { motion: Motion(actuator, pace) } }
 
+// How many steps the model has sent, with or without a force.
+pub fn Run.step_count(self) -> Size {
+  @steps.size + (if @open_step is none { 0 } else { 1 })
+}
+
 // Whether the model has sent a step. Until then there's no curve to extend.
-pub fn Run.has_begun(self) -> Bool { not @steps.is_empty() or @open_step is not none }
+pub fn Run.has_begun(self) -> Bool { @step_count() > 0 }
 
 // Returns the rig's target for its next tick.
 pub fn Run.tick(edit self, number: Size) -> (Position, Mode) {
@@ -153,6 +159,20 @@ pub fn Run.request(edit self, number: Size, target: Int) {
 
 // Returns the step once it has its force.
 pub fn Run.step(self, number: Size) -> Step? { @steps.get(number - 1) }
+
+// Returns none unless the step was guessed. The rig may be lost before it reaches a step, so one
+// that has no force counts too.
+pub fn Run.guess(self, number: Size) -> Guess? {
+  guess = if number == @steps.size + 1 {
+    open = try @open_step
+    Guess { target: open.target, delay: open.delay }
+  } else {
+    step = try @step(number)
+    Guess { target: step.target, delay: step.delay }
+  }
+
+  if guess.delay.guessed_ticks > 0 { guess } else { none }
+}
 
 fn Run.target_of(self, number: Size) -> Int? {
   if number == @steps.size + 1 { @open_step?.target } else { @step(number)?.target }

@@ -127,4 +127,13 @@ test "the rules hold in any order of ticks, forces and steps" (
   for tick in run.measured_ticks + 1..=run.ticks { _ = run.measure(tick, tick) }
   expect run.steps.map(step => path[step.force]) == targets[3..]
   expect run.steps.map(step => step.delay) == delays
+  for index, delay in delays {
+    expected: Guess? = if delay.guessed_ticks > 0 {
+      Guess { target: targets[index + 3], delay }
+    } else {
+      none
+    }
+
+    expect run.guess(index + 1) == expected
+  }
 }

@@ -6,6 +6,7 @@ import server/config
 import server/listener { Connection }
 import ./model_talk
 import ./protocol
+import ./report
 import ./rig_talk
 
 pub const options: listener.Options = listener.Options {
@@ -24,8 +25,11 @@ pub fn handle_connection(edit connection: Connection, tokens: config.Tokens) {
   }
 
   connection.send("welcome {name}\n")
-  if name == "rig" { rig_talk.serve(edit connection) }
-  if name == "model" { model_talk.serve(edit connection) }
+  match name {
+    "rig" => rig_talk.serve(edit connection)
+    "model" => model_talk.serve(edit connection)
+    else => report.serve_observer(edit connection)
+  }
 }
 
 // The listener calls this whenever a connection ends, unless handle_connection returned normally.
