@@ -42,6 +42,23 @@ pub type Run {
 }
   claim @targets.size == @ticks and @forces.size == @measured_ticks and @measured_ticks <= @ticks
 
+  // No target of the whole run leaves the declared travel, or is further from the one before it
+  // than the declared speed allows.
+  claim every target in @targets {
+    @motion.actuator.limits.low <= target <= @motion.actuator.limits.high
+  }
+  claim every at in 1..@targets.size {
+    (@targets[at] - @targets[at - 1]).abs() <= @motion.actuator.limits.max_per_tick
+  }
+  claim if @targets.last() is some(target) { target == @motion.position() }
+
+  // What the rig declared never changes, and nor does a step that has its force.
+  claim every method {
+    @motion.actuator.limits == old @motion.actuator.limits
+      and @motion.pace == old @motion.pace
+      and every index, step in old @steps { @steps.get(index) == step }
+  }
+
   // Each step has one force, which was measured when the rig was commanded to that step's target.
   claim every index, step in @steps {
     step.number == index + 1
@@ -73,7 +90,11 @@ spec fn waiting_since(steps: [Step], open_step: OpenStep?) -> Size? {
   if open_step is some(open) { open.arrival } else { steps.last()?.tick }
 }
 
-pub fn Run.new(actuator: Actuator, pace: Pace) -> Run { Run { motion: Motion(actuator, pace) } }
+pub fn Run.new(actuator: Actuator, pace: Pace) -> Run {
+  claim result.motion.actuator == actuator and result.motion.pace == pace
+
+  Run { motion: Motion(actuator, pace) }
+}
 
 // How many steps the model has sent, with or without a force.
 pub fn Run.step_count(self) -> Size {
@@ -158,7 +179,12 @@ pub fn Run.request(edit self, number: Size, target: Int) {
 }
 
 // Returns the step once it has its force.
-pub fn Run.step(self, number: Size) -> Step? { @steps.get(number - 1) }
+pub fn Run.step(self, number: Size) -> Step? {
+  claim (result is not none) == (1 <= number <= @steps.size)
+  claim if result is some(step) { step.number == number and @steps.has(step) }
+
+  @steps.get(number - 1)
+}
 
 // Returns none unless the step was guessed. The rig may be lost before it reaches a step, so one
 // that has no force counts too.
