@@ -104,8 +104,8 @@ pub fn Lab.request(edit self, id: RunId, number: Size, target: Int) fails LabRef
 
   edit run = @live_run(id) else fail LabRefusal.run_ended
 
-  // The list of steps may have to double in size.
-  if number > run.steps.size
+  // A new step may make the list double in size. A repeated one needs no room.
+  if number > run.step_count()
       and not config.has_memory_for_growth(2 * bytes_per_step * run.steps.size) {
     fail LabRefusal.out_of_memory
   }
