@@ -3,8 +3,9 @@
 ## Open questions
 - **Who allows the number of guessed ticks?** The rig does, when it declares its travel and speed, since it's the one that a bad guess can damage. The ticks spent slowing down count toward that number.
 - **What if the model asks for a target outside the travel?** The step is refused, and the model may send another target under the same number. Clipping it would return a force that was measured somewhere else.
-- **What if a target can't be reached in time at the declared speed?** The step takes more ticks, and the model is told how many. A damper's force depends on its speed, so the institute may prefer a refusal.
+- **What if a target can't be reached in time at the declared speed?** The step takes more ticks, which the model can see from the tick that comes with each force. A damper's force depends on its speed, so the institute may prefer a refusal.
 - **Does the rig have a limit on acceleration?** SPEC.md names none, so none is declared. Changes of speed are spread over part of a step.
+- **May the rig turn back before it arrives?** It may. A damper's force depends on its speed, so the rig passes each target at the velocity of the model's curve. If a guess has stopped near the target or beyond it, the rig backs up for a run at it. A model that jumps and then stands still is overshot, inside the travel.
 - **Must a report outlive the relay?** It's taken not to. Nothing is saved, but the model gets each step's figures with its force.
 
 ## Rules that must always hold
@@ -16,3 +17,12 @@
 6. The report names every step that was guessed, and no other, and says how far off each guess was.
 
 ## Other rules
+- A step that comes up to half a step late still arrives on schedule. A later one takes as many ticks to blend back as were guessed, and the lost time isn't made up.
+- A guess follows its parabola for one step at most, and then a straight line. Near an end of the travel it slows early.
+- With `guess=0` there's no time to slow down, so the rig stops dead when the model is late.
+- The rig holds until the first step, which is never late.
+- If the rig is lost before a step is measured, the model gets `error run_ended` in place of the force. That step is still in the report if it was guessed. Guesses after the model's last step belong to no step, and aren't reported.
+- A rig or an observer that's silent for 60 seconds is dropped. A model may be silent for any time, but one that closes its sending side counts as gone.
+- Several connections may sign in as the model. The first target that's accepted for a step stands.
+- Reports cover the live run and the last 16 that had a step. A plain `report` is about the latest run that has a step. Run IDs start again from 1 when the relay does.
+- The steps of all those runs share the relay's memory. When it's nearly full, new steps are refused and the rig slows to a hold.
