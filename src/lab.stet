@@ -42,12 +42,54 @@ pub type Lab {
   latest_id: RunId = 0,      // which is the live run's, if there is one
   past: List<PastRun> = [],  // oldest first
 }
+  // No two runs have the same ID.
+  claim every past in @past {
+    past.id < @latest_id or (past.id == @latest_id and @live is none)
+  }
+  claim every later in 0..@past.size {
+    every earlier in 0..later { @past[earlier].id < @past[later].id }
+  }
+
+  // An ID always means the same run, and a run that has ended never changes. `live_run` only lends
+  // the run to the other methods.
+  claim every method except [live_run] {
+    @latest_id >= old @latest_id
+      and every past in @past { identical((old self).run_with(past.id), some(past.run)) }
+      and if @live is some(run) and @latest_id == old @latest_id {
+        old @live is some(earlier) and run.continues(earlier)
+      }
+  }
+
+  // Only `end` ends a run, or forgets one.
+  claim every method except [end, live_run] {
+    identical(@past, old @past)
+      and (old @live is none or (@live is not none and @latest_id == old @latest_id))
+  }
+
+// The run that was given this ID, if it's still kept. Claims use this to judge `Lab.run`, so it
+// mustn't call that.
+spec fn Lab.run_with(self, id: RunId) -> Run? {
+  if @past.first_where(past => past.id == id) is some(past) { return past.run }
+  if id == @latest_id { @live } else { none }
+}
 
 pub fn new() -> Lab { Lab {} }
 
 pub fn Lab.start(edit self, actuator: Actuator, pace: Pace) -> RunId fails LabRefusal {
   // A second rig can't take over from the first.
   claim if old @live is not none { fails and identical(self, old self) }
+
+  // Otherwise the rig gets a new run, under a new ID, with just what it declared.
+  claim if old @live is none {
+    succeeds
+      and result == @latest_id
+      and result > old @latest_id
+      and @live is some(run)
+      and run.motion.actuator == actuator
+      and run.motion.pace == pace
+      and run.ticks == 0
+      and run.open_step is none
+  }
 
   if @live is not none { fail LabRefusal.rig_busy }
   @latest_id += 1
@@ -57,6 +99,13 @@ pub fn Lab.start(edit self, actuator: Actuator, pace: Pace) -> RunId fails LabRe
 }
 
 pub fn Lab.end(edit self, id: RunId) {
+  claim if id == old @latest_id { @live is none } else { identical(self, old self) }
+
+  // A run that had a step is kept, for its last force and its report.
+  claim if id == old @latest_id and old @live is some(run) and run.step_count() > 0 {
+    identical(@run_with(id), some(run))
+  }
+
   if id != @latest_id { return }
   run = @live.take() else return
   changed.wake_all()
@@ -67,7 +116,11 @@ pub fn Lab.end(edit self, id: RunId) {
   @past.push(PastRun { id, run })
 }
 
-pub fn Lab.is_live(self, id: RunId) -> Bool { @live_run(id) is not none }
+pub fn Lab.is_live(self, id: RunId) -> Bool {
+  claim result == (id == @latest_id and @live is not none)
+
+  @live_run(id) is not none
+}
 
 fn Lab.live_run(self, id: RunId) -> edit Run? {
   if id == @latest_id and edit @live is some(run) { run } else { none }
@@ -79,16 +132,55 @@ fn Lab.run(self, id: RunId) -> read Run? {
 
 pub fn Lab.tick(edit self, id: RunId, number: Size) -> (Position, Mode)
     fails LabRefusal | RigFault {
+  claim succeeds == (id == @latest_id and old @live is some(run) and number == run.ticks + 1)
+  claim if fails { identical(self, old self) }
+
+  // The answer is the target that the run recorded, so all that's proved of a Run holds for it.
+  claim if succeeds {
+    old @live is some(earlier)
+      and @live is some(run)
+      and run.targets == earlier.targets + [result.0]
+  }
+
+  // It's inside the rig's travel, and within its speed.
+  claim if succeeds and old @live is some(run) {
+    rig = run.motion.actuator
+    rig.limits.low <= result.0 <= rig.limits.high
+      and (result.0 - rig.position).abs() <= rig.limits.max_per_tick
+  }
+
   edit run = @live_run(id) else fail LabRefusal.run_ended
   run.tick(number)
 }
 
 pub fn Lab.measure(edit self, id: RunId, tick: Size, force: Force) fails LabRefusal | RigFault {
+  claim succeeds
+    == (id == @latest_id
+      and old @live is some(run)
+      and tick == run.measured_ticks + 1
+      and tick <= run.ticks)
+  claim if succeeds {
+    old @live is some(earlier)
+      and @live is some(run)
+      and run.forces == earlier.forces + [force]
+      and run.ticks == earlier.ticks
+  } else {
+    identical(self, old self)
+  }
+
   edit run = @live_run(id) else fail LabRefusal.run_ended
   if run.measure(tick, force) { changed.wake_all() }
 }
 
 pub fn Lab.briefing(self) -> Briefing? {
+  claim (result is none) == (@live is none)
+  claim if result is some(briefing) and @live is some(run) {
+    briefing.id == @latest_id
+      and briefing.next_step == run.steps.size + 1
+      and briefing.actuator == run.motion.actuator
+      and briefing.pace == run.motion.pace
+  }
+
   run = try @live
   Briefing {
     id: @latest_id,
@@ -101,6 +193,31 @@ pub fn Lab.briefing(self) -> Briefing? {
 pub fn Lab.request(edit self, id: RunId, number: Size, target: Int) fails LabRefusal | StepRefusal {
   // A step that was meant for an earlier run never moves the rig.
   claim if id != old @latest_id { fails and identical(self, old self) }
+  claim if succeeds {
+    old @live is some(earlier)
+      and @live is some(run)
+      and run.target_of(number) == target
+      and run.ticks == earlier.ticks
+      and run.measured_ticks == earlier.measured_ticks
+  } else {
+    identical(self, old self)
+  }
+
+  // A repeated step is always accepted, however short memory is. Nothing but a lack of memory
+  // refuses the next step, if it's inside the travel.
+  claim if id == old @latest_id and old @live is some(run) {
+    if run.target_of(number) == target {
+      succeeds and identical(self, old self)
+    } else if run.open_step is none
+        and number == run.steps.size + 1
+        and run.motion.actuator.limits.is_in_travel(target) {
+      succeeds or fails :out_of_memory
+    } else {
+      fails
+    }
+  }
+
+  claim if fails :out_of_memory { config.has_memory_for_growth returned false }
 
   edit run = @live_run(id) else fail LabRefusal.run_ended
 
@@ -113,7 +230,12 @@ pub fn Lab.request(edit self, id: RunId, number: Size, target: Int) fails LabRef
   run.request(number, target)
 }
 
-pub fn Lab.step(self, id: RunId, number: Size) -> Step? { (try @run(id)).step(number) }
+pub fn Lab.step(self, id: RunId, number: Size) -> Step? {
+  // A force comes from the run that was asked for, whatever has started since.
+  claim result == if @run_with(id) is some(run) { run.steps.get(number - 1) } else { none }
+
+  (try @run(id)).step(number)
+}
 
 // The latest run that has any steps, or else the latest run.
 pub fn Lab.run_to_report(self) -> RunId {

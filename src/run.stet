@@ -37,8 +37,8 @@ pub type Run {
   pub readonly measured_ticks: Size = 0,  // how many of those it has reported a force for
   pub readonly steps: List<Step> = [],
   pub readonly open_step: OpenStep? = none,
-  targets: ProofOnly<List<Int>> = proof_only([]),  // of every tick
-  forces: ProofOnly<List<Int>> = proof_only([]),   // of every measured tick
+  pub readonly targets: ProofOnly<List<Int>> = proof_only([]),  // of every tick
+  pub readonly forces: ProofOnly<List<Int>> = proof_only([]),   // of every measured tick
 }
   claim @targets.size == @ticks and @forces.size == @measured_ticks and @measured_ticks <= @ticks
 
@@ -52,12 +52,7 @@ pub type Run {
   }
   claim if @targets.last() is some(target) { target == @motion.position() }
 
-  // What the rig declared never changes, and nor does a step that has its force.
-  claim every method {
-    @motion.actuator.limits == old @motion.actuator.limits
-      and @motion.pace == old @motion.pace
-      and every index, step in old @steps { @steps.get(index) == step }
-  }
+  claim every method { @continues(old self) }
 
   // Each step has one force, which was measured when the rig was commanded to that step's target.
   claim every index, step in @steps {
@@ -88,6 +83,16 @@ pub type Run {
 
 spec fn waiting_since(steps: [Step], open_step: OpenStep?) -> Size? {
   if open_step is some(open) { open.arrival } else { steps.last()?.tick }
+}
+
+// What the rig declared never changes, and nor does a step that has its force, or a past tick.
+pub spec fn Run.continues(self, earlier: Run) -> Bool {
+  @motion.actuator.limits == earlier.motion.actuator.limits
+    and @motion.pace == earlier.motion.pace
+    and every index, step in earlier.steps { @steps.get(index) == step }
+    and earlier.targets.is_prefix_of(@targets)
+    and earlier.forces.is_prefix_of(@forces)
+    and (@ticks > earlier.ticks or @motion.position() == earlier.motion.position())
 }
 
 pub fn Run.new(actuator: Actuator, pace: Pace) -> Run {
@@ -200,7 +205,8 @@ pub fn Run.guess(self, number: Size) -> Guess? {
   if guess.delay.guessed_ticks > 0 { guess } else { none }
 }
 
-fn Run.target_of(self, number: Size) -> Int? {
+// The target that was accepted for a step, with or without a force.
+pub fn Run.target_of(self, number: Size) -> Int? {
   if number == @steps.size + 1 { @open_step?.target } else { @step(number)?.target }
 }
 

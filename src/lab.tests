@@ -1,0 +1,33 @@
+import ./actuator { Limits }
+
+const limits = Limits { low: -5000, high: 8000, max_per_tick: 500 }
+
+// Starts a run, and takes its first step.
+fn Lab.start_with_force(edit self, force: Force) -> RunId {
+  rig = Actuator.at(0, limits) else panic("0 is outside")
+  id = @start(rig, Pace { step_ticks: 1, guess_ticks: 0 })
+  @request(id, 1, 0)
+  expect @tick(id, 1) == (0, :arrive)
+  @measure(id, 1, force)
+  id
+}
+
+test "a step's force comes from its own run, whatever has started since" {
+  var lab = new()
+  for force in [10, 20] { lab.end(lab.start_with_force(force)) }
+  expect lab.start_with_force(30) == 3
+  for id in 1..=3 { expect lab.step(id, 1)?.force == 10 * id }
+  for id in [0, 4] { expect lab.step(id, 1) is none }
+}
+
+test "an earlier run's rig can't tick, measure or end the live one" {
+  var lab = new()
+  earlier = lab.start_with_force(10)
+  lab.end(earlier)
+  live = lab.start_with_force(20)
+  _ = lab.tick(live, 2)
+  expect lab.tick(earlier, 3) fails :run_ended
+  expect lab.measure(earlier, 2, 0) fails :run_ended
+  lab.end(earlier)
+  expect lab.is_live(live)
+}
