@@ -11,6 +11,11 @@ pub data Limits { low: Position, high: Position, max_per_tick: Speed }
 
 pub fn Limits.is_in_travel(self, position: Int) -> Bool { @low <= position <= @high }
 
+// How many ticks it takes to cover a distance at the top speed.
+pub spec fn Limits.ticks_to_cover(self, distance: Int) -> Int {
+  distance.abs().ceil_div(@max_per_tick)
+}
+
 // `position` is where the rig was last told to be.
 pub type Actuator { pub readonly limits: Limits, pub readonly position: Position }
   where limits.low <= position <= limits.high

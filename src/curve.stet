@@ -65,13 +65,18 @@ pub fn Blend.new(
   step_ticks: StepTicks,
 ) -> Blend {
   claim result.to.position == to.position and result.ticks >= wanted_ticks
+  claim result.ticks <= wanted_ticks + limits.ticks_to_cover(to.position - from.position)
 
   ramp_ticks = F64(min(wanted_ticks, step_ticks)) / 2.0
 
   // The distance that's left for the cruising velocity, which counts for half of each ramp.
   distance = F64(to.position - from.position) - ramp_ticks * (from.velocity + to.velocity) / 2.0
   fewest_ticks = (ramp_ticks + distance.abs() / F64(limits.max_per_tick)).ceil()
-  ticks = fewest_ticks.to_int_clamped(wanted_ticks, Size.largest())
+
+  // Both velocities are within the rig's speed, so the ramps cost `wanted_ticks` at most. This says
+  // so in whole numbers, so that a step's deadline doesn't rest on floats.
+  most_ticks = wanted_ticks + (to.position - from.position).abs().ceil_div(limits.max_per_tick)
+  ticks = fewest_ticks.to_int_clamped(wanted_ticks, most_ticks)
   Blend { from, to, ticks, ramp_ticks, cruise: distance / (F64(ticks) - ramp_ticks) }
 }
 

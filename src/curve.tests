@@ -20,6 +20,12 @@ test "a blend that would be too fast takes longer, and cruises at the top speed"
   expect positions == [250, 1000, 2000, 3000, 4000, 4750, 5000]
 }
 
+test "the longest blend turns round from the top speed at both ends" {
+  from = Waypoint { position: 0, velocity: -1000.0 }
+  to = Waypoint { position: 3000, velocity: -1000.0 }
+  expect Blend(from, to, 4, roomy, 4).positions() == [-500, 0, 1000, 2000, 3000, 3500, 3000]
+}
+
 test "the rig passes a target no faster than it may, and stops on one at an end of its travel" {
   expect Trend.at_rest(0).followed_by(-500_000).passing_velocity(roomy, 4) == -1000.0
   expect Trend.at_rest(0).followed_by(1_000_000).passing_velocity(roomy, 4) == 0.0

@@ -27,6 +27,7 @@ pub type Motion {
   velocity: F64 = 0.0,
 }
   claim @guessed_ticks <= @pace.guess_ticks
+  claim if @blend is some(blend) { @actuator.limits.is_in_travel(blend.to.position) }
 
 pub fn Motion.new(actuator: Actuator, pace: Pace) -> Motion {
   Motion { actuator, pace, trend: Trend.at_rest(actuator.position) }
@@ -37,9 +38,28 @@ pub fn Motion.position(self) -> Position { @actuator.position }
 // The model's target, until the rig has been commanded to it.
 pub fn Motion.destination(self) -> Position? { @blend?.to.position }
 
+// The rig arrives at its destination within this many ticks. The Actuator may hold it back from its
+// plan, and then it covers what's left at the top speed.
+pub spec fn Motion.max_ticks_to_go(self) -> Int {
+  destination = @destination() else return 0
+  limits = @actuator.limits
+  if @ticks_left > 0 {
+    return @ticks_left + limits.ticks_to_cover(limits.high - limits.low)
+  }
+
+  max(limits.ticks_to_cover(destination - @position()), 1)
+}
+
+// The most ticks that any move takes.
+pub spec fn Motion.max_ticks_per_move(self) -> Int {
+  limits = @actuator.limits
+  max(@pace.step_ticks, @pace.guess_ticks) + 2 * limits.ticks_to_cover(limits.high - limits.low)
+}
+
 // Sets off for the model's next target, from wherever the rig is and at the velocity that it has.
 pub fn Motion.head_for(edit self, target: Position) {
-  claim @destination() == target
+  proved require @actuator.limits.is_in_travel(target)
+  claim @destination() == target and @max_ticks_to_go() <= @max_ticks_per_move()
   claim @actuator == old @actuator and @pace == old @pace
 
   // A short guess has done part of the step, so the rest keeps to the schedule. A long one may have
@@ -66,6 +86,7 @@ pub fn Motion.tick(edit self) -> Mode {
     :extend | :slow | :hold => (old self).destination() is none and @destination() is none
   }
 
+  claim if result is :move { @max_ticks_to_go() < (old self).max_ticks_to_go() }
   claim @guessed_ticks == old @guessed_ticks + if result.is_guess { 1 } else { 0 }
   claim if result is :hold {
     @position() == (old self).position() and @guessed_ticks == @pace.guess_ticks

@@ -38,7 +38,8 @@ pub type Run {
   pub readonly steps: List<Step> = [],
   pub readonly open_step: OpenStep? = none,
   pub readonly targets: ProofOnly<List<Int>> = proof_only([]),  // of every tick
-  pub readonly forces: ProofOnly<List<Int>> = proof_only([]),   // of every measured tick
+  pub readonly forces: ProofOnly<List<Int>> = proof_only([]),  // of every measured tick
+  requested_at: ProofOnly<Size> = proof_only(0),  // `ticks`, when the latest step was accepted
 }
   claim @targets.size == @ticks and @forces.size == @measured_ticks and @measured_ticks <= @ticks
 
@@ -71,6 +72,16 @@ pub type Run {
         and @measured_ticks < tick <= @ticks
         and @targets.get(tick - 1) == open.target
     }
+  }
+
+  // An accepted step is reached, in a number of ticks that depends only on what the rig declared.
+  claim if @open_step is some(open) and open.arrival is none {
+    @motion.max_ticks_to_go() >= 1
+      and @ticks - @requested_at + @motion.max_ticks_to_go() <= @motion.max_ticks_per_move()
+  }
+  claim every method {
+    @requested_at
+      == if @step_count() == (old self).step_count() { old @requested_at } else { old @ticks }
   }
 
   // The ticks since the rig reached the model's latest target are guessed up to the allowed number,
@@ -180,6 +191,7 @@ pub fn Run.request(edit self, number: Size, target: Int) {
   if number != @steps.size + 1 { fail StepRefusal.wrong_step }
   if not @motion.actuator.limits.is_in_travel(target) { fail StepRefusal.outside_travel }
   @open_step = OpenStep { target, delay: @delay_of(target) }
+  @requested_at = proof_only(@ticks)
   @motion.head_for(target)
 }
 

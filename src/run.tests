@@ -79,6 +79,14 @@ test "steps come one at a time, inside the travel, and can be repeated but not c
   expect run.steps.size == 1 and run.open_step is none
 }
 
+test "the slowest rig crosses its whole travel without dawdling" {
+  slowest = Actuator.at(-5000, Limits { ..limits, max_per_tick: 1 }) else panic("it's outside")
+  var run = Run(slowest, Pace { step_ticks: 4, guess_ticks: 6 })
+  run.request(1, 8000)
+  run.play(13_002)
+  expect run.step(1)?.tick == 13_002
+}
+
 type Few = Int where 0 <= it <= 9
 type Target = Int where -5000 <= it <= 8000
 type Event = ticks(Few) | forces(Few) | step(Target)
