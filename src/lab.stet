@@ -140,6 +140,7 @@ pub fn Lab.tick(edit self, id: RunId, number: Size) -> (Position, Mode)
     old @live is some(earlier)
       and @live is some(run)
       and run.targets == earlier.targets + [result.0]
+      and run.modes == earlier.modes + [result.1]
   }
 
   // It's inside the rig's travel, and within its speed.

@@ -38,10 +38,13 @@ pub type Run {
   pub readonly steps: List<Step> = [],
   pub readonly open_step: OpenStep? = none,
   pub readonly targets: ProofOnly<List<Int>> = proof_only([]),  // of every tick
+  pub readonly modes: ProofOnly<List<Mode>> = proof_only([]),  // of every tick
   pub readonly forces: ProofOnly<List<Int>> = proof_only([]),  // of every measured tick
   requested_at: ProofOnly<Size> = proof_only(0),  // `ticks`, when the latest step was accepted
+  origin: ProofOnly<Position>,  // where the rig stood at the start
 }
   claim @targets.size == @ticks and @forces.size == @measured_ticks and @measured_ticks <= @ticks
+  claim @modes.size == @ticks
 
   // No target of the whole run leaves the declared travel, or is further from the one before it
   // than the declared speed allows.
@@ -51,7 +54,10 @@ pub type Run {
   claim every at in 1..@targets.size {
     (@targets[at] - @targets[at - 1]).abs() <= @motion.actuator.limits.max_per_tick
   }
-  claim if @targets.last() is some(target) { target == @motion.position() }
+  claim if @targets.first() is some(target) {
+    (target - @origin).abs() <= @motion.actuator.limits.max_per_tick
+  }
+  claim @motion.position() == (@targets.last() else @origin)
 
   claim every method { @continues(old self) }
 
@@ -92,16 +98,69 @@ pub type Run {
     @motion.guessed_ticks == 0
   }
 
+  // The rig was told that just those were guesses, and to hold for the rest.
+  claim if waiting_since(@steps, @open_step) is some(tick) {
+    @modes[tick..].count(mode => mode is :extend | :slow) == @motion.guessed_ticks
+      and @modes[tick..].count(mode => mode is :hold) == @ticks - tick - @motion.guessed_ticks
+  }
+
+  // The curve goes through the model's last three targets.
+  claim @motion.trend.latest == @recent_target(0)
+    and @motion.trend.middle == @recent_target(1)
+    and @motion.trend.oldest == @recent_target(2)
+
+  // Steps come one at a time, and each one's figures describe the wait for it.
+  claim every method {
+    number = (old self).step_count() + 1
+    @step_count() <= number
+      and if @accepted(number) is some((target, delay)) { (old self).is_true_delay(delay, target) }
+  }
+
 spec fn waiting_since(steps: [Step], open_step: OpenStep?) -> Size? {
   if open_step is some(open) { open.arrival } else { steps.last()?.tick }
 }
 
-// What the rig declared never changes, and nor does a step that has its force, or a past tick.
+// A step's target and figures, from when it's accepted.
+pub spec fn Run.accepted(self, number: Int) -> (Position, Delay)? {
+  if @steps.get(number - 1) is some(step) { return (step.target, step.delay) }
+  if number == @steps.size + 1 and @open_step is some(open) {
+    (open.target, open.delay)
+  } else {
+    none
+  }
+}
+
+// The target `age` steps before the latest. Before the first step, the rig was at rest.
+spec fn Run.recent_target(self, age: Int) -> Int {
+  if @accepted(@step_count() - age) is some((target, _)) { target } else { @origin }
+}
+
+// Whether these are the right figures for a step that comes now. It goes only by what the model has
+// sent and the rig has been sent.
+spec fn Run.is_true_delay(self, delay: Delay, target: Int) -> Bool {
+  previous = @steps.last() else return delay == Delay {}
+  waited = @modes.slice(previous.tick, @modes.size) else return false
+  position = @targets.last() else return false
+  predicted = 3 * @recent_target(0) - 3 * @recent_target(1) + @recent_target(2)
+  delay.guessed_ticks == waited.count(mode => mode is :extend | :slow)
+    and delay.held_ticks == waited.count(mode => mode is :hold)
+    and if delay.guessed_ticks > 0 {
+      delay.error == predicted - target and delay.gap == position - target
+    } else {
+      delay.error == 0 and delay.gap == 0
+    }
+}
+
+// What the rig declared never changes, and nor does a past tick, or a step's target, figures or
+// force.
 pub spec fn Run.continues(self, earlier: Run) -> Bool {
   @motion.actuator.limits == earlier.motion.actuator.limits
     and @motion.pace == earlier.motion.pace
     and every index, step in earlier.steps { @steps.get(index) == step }
+    and @accepted(earlier.step_count()) == earlier.accepted(earlier.step_count())
+    and @origin == earlier.origin
     and earlier.targets.is_prefix_of(@targets)
+    and earlier.modes.is_prefix_of(@modes)
     and earlier.forces.is_prefix_of(@forces)
     and (@ticks > earlier.ticks or @motion.position() == earlier.motion.position())
 }
@@ -109,7 +168,7 @@ pub spec fn Run.continues(self, earlier: Run) -> Bool {
 pub fn Run.new(actuator: Actuator, pace: Pace) -> Run {
   claim result.motion.actuator == actuator and result.motion.pace == pace
 
-  Run { motion: Motion(actuator, pace) }
+  Run { motion: Motion(actuator, pace), origin: proof_only(actuator.position) }
 }
 
 // How many steps the model has sent, with or without a force.
@@ -129,6 +188,7 @@ pub fn Run.tick(edit self, number: Size) -> (Position, Mode) {
     limits = @motion.actuator.limits
     previous = (old self).motion.position()
     @targets == old @targets + [target]
+      and @modes == old @modes + [mode]
       and target == @motion.position()
       and limits.low <= target <= limits.high
       and (target - previous).abs() <= limits.max_per_tick
@@ -146,6 +206,7 @@ pub fn Run.tick(edit self, number: Size) -> (Position, Mode) {
   target = @motion.position()
   @ticks = number
   @targets = proof_only(@targets + [target])
+  @modes = proof_only(@modes + [mode])
   (target, mode)
 }
 
@@ -206,6 +267,13 @@ pub fn Run.step(self, number: Size) -> Step? {
 // Returns none unless the step was guessed. The rig may be lost before it reaches a step, so one
 // that has no force counts too.
 pub fn Run.guess(self, number: Size) -> Guess? {
+  claim result
+    == if @accepted(number) is some((target, delay)) and delay.guessed_ticks > 0 {
+      some(Guess { target, delay })
+    } else {
+      none
+    }
+
   guess = if number == @steps.size + 1 {
     open = try @open_step
     Guess { target: open.target, delay: open.delay }
@@ -219,6 +287,8 @@ pub fn Run.guess(self, number: Size) -> Guess? {
 
 // The target that was accepted for a step, with or without a force.
 pub fn Run.target_of(self, number: Size) -> Int? {
+  claim result == @accepted(number)?.0
+
   if number == @steps.size + 1 { @open_step?.target } else { @step(number)?.target }
 }
 
