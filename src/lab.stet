@@ -245,9 +245,21 @@ pub fn Lab.run_to_report(self) -> RunId {
 }
 
 pub fn Lab.step_count(self, id: RunId) -> Size fails LabRefusal {
+  claim if @run_with(id) is some(run) {
+    succeeds and result == run.step_count()
+  } else {
+    fails :no_such_run
+  }
+
   (@run(id) else fail LabRefusal.no_such_run).step_count()
 }
 
 pub fn Lab.guess(self, id: RunId, number: Size) -> Guess? fails LabRefusal {
+  claim if @run_with(id) is some(run) {
+    succeeds and result == run.guess(number)
+  } else {
+    fails :no_such_run
+  }
+
   (@run(id) else fail LabRefusal.no_such_run).guess(number)
 }

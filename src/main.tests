@@ -276,6 +276,57 @@ test "the report lists just the guessed steps, even one that the rig never reach
   })
 }
 
+// Plays a run in which the rig guesses for one tick before each even step. Every target is 0, apart
+// from that of the step `jolt`. Returns the lines that the report should have for them, going by
+// what the rig was sent.
+fn play_jolted_run(step_count: Int, jolt: Int) -> Text {
+  var lines = "", tick = 0, targets: List<Int> = [0, 0, 0]
+  for step in 1..=step_count {
+    target = if step == jolt { 100 } else { 0 }
+    if step % 2 == 0 {
+      tick += 1
+      reply = play_ticks(tick, tick)
+      ["target", _, word, "extend"] = reply.words().list() else panic("it didn't guess")
+      [.., a, b, c] = targets else panic("it starts with three")
+      error = a - 3 * b + 3 * c - target
+      gap = (word.to_int() else panic("no target")) - target
+      lines.add("guess {step} target={target} guessed=1 held=0 error={error} gap={gap}\n")
+    }
+
+    _ = send("model", "step {step} {target}\n")
+    play_ticks(tick + 1, 4 * step)
+    tick = 4 * step
+    targets.push(target)
+  }
+
+  lines
+}
+
+test "a report of several pages has every guess, and the worst error on any page" {
+  (step_count, jolt) = each((63, 2), (64, 2), (65, 62), (128, 64), (130, 2), (130, 128))
+  with_relay(() => {
+    start_rig()
+    join_model()
+    lines = play_jolted_run(step_count, jolt)
+    login("ann", "ann")
+    expect send("ann", "report\n")
+      == "{lines}report 1 steps={step_count} guesses={step_count / 2} worst_error=300\n"
+  })
+}
+
+test "a plain report moves on to the live run once that has a step" {
+  with_relay(() => {
+    login("ann", "ann")
+    for run in 1..=2 {
+      start_rig(run)
+      join_model("model-{run}")
+      _ = send("model-{run}", "step 1 160\n")
+      expect send("ann", "report\n") == "report {run} steps=1 guesses=0 worst_error=0\n"
+      close("rig")
+    }
+  })
+}
+
 test "the last 16 runs that had steps can be reported on" {
   with_relay(() => {
     login("model", "model")

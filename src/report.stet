@@ -18,15 +18,69 @@ pub fn serve_observer(edit connection: Connection) {
 
 // Covers the steps that the model had sent when the report was asked for.
 pub fn send(edit connection: Connection, wanted: RunId?) {
+  claim before send_run(_, id) {
+    wanted == id or (wanted is none and Shared.run_to_report returned id)
+  }
+
   send_run(edit connection, wanted else Shared.run_to_report()) catch lab.LabRefusal(refusal) {
     connection.send("error {refusal}\n")
   }
 }
 
+// A line for each step that the lab said was guessed.
+spec fn lines_of(steps: [CallOf<Shared.guess>]) -> [u8] {
+  steps.flat_map(step => if step.result is some(some(guess)) {
+    protocol.guess_line(step.args.number, guess).bytes
+  } else {
+    []
+  })
+}
+
+spec fn count_of(steps: [CallOf<Shared.guess>]) -> Int {
+  steps.count(step => step.result is some(some(_)))
+}
+
+spec fn worst_error_of(steps: [CallOf<Shared.guess>]) -> Int {
+  step = steps.last() else return 0
+  earlier = worst_error_of(steps[..steps.size - 1])
+  if step.result is some(some(guess)) { max(earlier, guess.delay.error.abs()) } else { earlier }
+}
+
+spec fn totals_of(id: RunId, steps: [CallOf<Shared.guess>]) -> [u8] {
+  "report {id} steps={steps.size} guesses={count_of(steps)} worst_error={worst_error_of(steps)}\n"
+}
+
 fn send_run(edit connection: Connection, id: RunId) {
+  // It asks about each of this run's steps, once and in order.
+  claim before Shared.guess(run, number) { run == id and number == Shared.guess.calls.size + 1 }
+  claim if succeeds {
+    last Shared.step_count(id) returned count and count == Shared.guess.calls.size
+  }
+
+  // Each send is the next page. The last is the only one that isn't full, and it ends with the
+  // totals of all of them.
+  claim before Connection.send(_, bytes) {
+    steps = Shared.guess.calls
+    steps.slice(steps_per_page * Connection.send.calls.size, steps.size) is some(page)
+      and page.size <= steps_per_page
+      and bytes
+        == lines_of(page) + if page.size < steps_per_page { totals_of(id, steps) } else { [] }
+  }
+
+  claim if succeeds {
+    Connection.send.calls.size == Shared.guess.calls.size / steps_per_page + 1
+  }
+
   step_count = Shared.step_count(id)
   var page = "", guess_count = 0, worst_error = 0
-  for number in 1..=step_count {
+  for index in 0..step_count {
+    invariant Shared.guess.calls.size == index
+    invariant Connection.send.calls.size == index / steps_per_page
+    invariant page == lines_of(Shared.guess.calls[steps_per_page * Connection.send.calls.size..])
+    invariant guess_count == count_of(Shared.guess.calls)
+    invariant worst_error == worst_error_of(Shared.guess.calls)
+
+    number = index + 1
     if Shared.guess(id, number) is some(guess) {
       page.add(protocol.guess_line(number, guess))
       guess_count += 1

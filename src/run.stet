@@ -173,6 +173,8 @@ pub fn Run.new(actuator: Actuator, pace: Pace) -> Run {
 
 // How many steps the model has sent, with or without a force.
 pub fn Run.step_count(self) -> Size {
+  claim every number: Int { (@accepted(number) is not none) == (1 <= number <= result) }
+
   @steps.size + (if @open_step is none { 0 } else { 1 })
 }
 
