@@ -13,8 +13,31 @@ pub fn next_line(edit connection: Connection) -> Text {
   connection.read_line(max_line_size).utf8_lossy()
 }
 
+// The number after `name=` in a line's words.
+spec fn declared(words: [[u8]], name: Str) -> Int? {
+  opaque
+  word = try words.first_where(word => word.cut('=').0 == name)
+  parsed_int(try word.cut('=').1)
+}
+
+// Whether these are what the line declares. Its speed is rounded down to a distance for each tick.
+pub spec fn declares(line: Str, actuator: Actuator, pace: Pace) -> Bool {
+  words = line.word_list()
+  per_tick = actuator.limits.max_per_tick
+  declared(words, "position") == actuator.position
+    and declared(words, "low") == actuator.limits.low
+    and declared(words, "high") == actuator.limits.high
+    and declared(words, "step") == pace.step_ticks
+    and declared(words, "guess") == pace.guess_ticks
+    and declared(words, "speed") is some(speed)
+    and declared(words, "rate") is some(rate)
+    and per_tick * rate <= speed < (per_tick + 1) * rate
+}
+
 // Reads the rig's declaration. Its fields may be in any order, but each has to be there once.
 pub fn parse_start(line: Str) -> (Actuator, Pace)? {
+  claim if result is some((actuator, pace)) { declares(line, actuator, pace) }
+
   words = line.words().list()
   if words is not ["start", _, _, _, _, _, _, _] { return none }
   ticks_per_second = try field(words, "rate")
@@ -34,6 +57,8 @@ pub fn parse_start(line: Str) -> (Actuator, Pace)? {
 }
 
 fn field(words: [Str], name: Str) -> Int? {
+  claim if result is some(value) { declared(words, name) == value }
+
   for word in words {
     (key, value) = word.cut('=')
     if key == name { return (try value).to_int() }

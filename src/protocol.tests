@@ -12,6 +12,20 @@ test "a declaration's fields may be in any order" {
   expect parse_start(reordered) == parse_start(declaration)
 }
 
+test "any declaration that makes sense is accepted as written" (
+  places: [Position; 3],
+  speeds: [Speed; 2],
+  pace: Pace,
+) {
+  [low, position, high] = places.sorted() else panic("there are three")
+  [rate, speed] = speeds.sorted() else panic("there are two")
+  rig = "position={position} low={low} high={high} speed={speed} rate={rate}"
+  (actuator, read_pace) = parse_start("start {rig} step={pace.step_ticks} guess={pace.guess_ticks}")
+    else panic("it was refused")
+  expect actuator.position == position and read_pace == pace
+  expect actuator.limits == Limits { low, high, max_per_tick: speed / rate }
+}
+
 test "a declaration that's incomplete or makes no sense is refused" {
   (good, bad) = each(
     ("position=7", "position=81"),

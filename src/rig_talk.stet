@@ -12,6 +12,11 @@ fn end_run(id: RunId) {
 }
 
 pub fn serve(edit connection: Connection) {
+  // The run's limits are the ones in the rig's `start` line.
+  claim before Shared.start(actuator, pace) {
+    last protocol.next_line returned line and protocol.declares(line, actuator, pace)
+  }
+
   (actuator, pace) = protocol.parse_start(protocol.next_line(edit connection))
     else return connection.send("end bad_start\n")
   id = Shared.start(actuator, pace) catch refusal { return connection.send("end {refusal}\n") }
