@@ -6,10 +6,19 @@ import ./protocol
 import ./report
 
 pub fn serve(edit connection: Connection) {
+  // Each step is the model's latest line, and goes to the run that it last joined.
+  claim before take_step(_, id, number, target) {
+    last join returned id
+      and last protocol.next_line returned line
+      and protocol.parse_model_command(line) == :step(number, target)
+  }
+
   connection.read_timeout = connection.idle_timeout
   connection.idle_timeout = forever  // A step may take any time to compute.
   var joined: RunId? = none
   loop {
+    invariant if joined is some(id) { last join returned id }
+
     command = protocol.parse_model_command(protocol.next_line(edit connection))
       else return connection.send("end bad_line\n")
     match command {
@@ -25,6 +34,13 @@ pub fn serve(edit connection: Connection) {
 
 // Waits for a rig, and tells the model where its run stands.
 fn join(edit connection: Connection) -> RunId {
+  claim if succeeds {
+    last Shared.briefing returned some(briefing)
+      and result == briefing.id
+      and last Connection.send(_, bytes) returned _
+      and bytes == protocol.briefing_line(briefing).bytes
+  }
+
   loop {
     if Shared.briefing() is some(briefing) {
       connection.send(protocol.briefing_line(briefing))
@@ -37,6 +53,24 @@ fn join(edit connection: Connection) -> RunId {
 
 // Sends one reply, which is the step's force or the reason that there's none.
 fn take_step(edit connection: Connection, id: RunId, number: Size, target: Int) {
+  claim Shared.request(id, number, target) called and Shared.request.calls.size == 1
+  claim Connection.send.calls.size <= 1
+  claim if succeeds { Connection.send called }
+
+  // A step that was accepted gets its own force from its own run. It only goes without if that run
+  // ended first, or has since been forgotten.
+  claim before Connection.send(_, bytes) {
+    if Shared.request failed _ {
+      bytes.starts_with("error ")
+    } else {
+      last Shared.step(id, number) returned found and match found {
+        some(step) => bytes == protocol.force_line(step).bytes
+        none => bytes == "error run_ended\n".bytes
+          and (Shared.is_live(id) returned false or Shared.step(id, number) returned some(_))
+      }
+    }
+  }
+
   Shared.request(id, number, target) catch refusal { return connection.send("error {refusal}\n") }
   wait_until(edit connection, () => Shared.step(id, number) is not none or not Shared.is_live(id))
   step = Shared.step(id, number) else return connection.send("error run_ended\n")

@@ -80,6 +80,14 @@ fn speed_per_tick(per_second: Speed, ticks_per_second: Int) -> Speed? {
 pub type RigCommand = tick(number: Size) | force(tick: Size, force: Force)
 
 pub fn parse_rig_command(line: Str) -> RigCommand? {
+  spec words = line.word_list()
+  claim match result {
+    some(:tick(number)) => words is ["tick", a] and parsed_int(a) == number
+    some(:force(tick, force)) =>
+      words is ["force", a, b] and parsed_int(a) == tick and parsed_int(b) == force
+    none => true
+  }
+
   match line.words().list() {
     ["tick", number] => :tick(try parse_number(number))
     ["force", tick, force] => :force(try parse_number(tick), try force.to_int())
@@ -90,6 +98,10 @@ pub fn parse_rig_command(line: Str) -> RigCommand? {
 pub type ModelCommand = join | step(number: Size, target: Int) | report(RunId?)
 
 pub fn parse_model_command(line: Str) -> ModelCommand? {
+  claim if result is some(:step(number, target)) {
+    line.word_list() is ["step", a, b] and parsed_int(a) == number and parsed_int(b) == target
+  }
+
   match line.words().list() {
     ["join"] => :join
     ["step", number, target] => :step(try parse_number(number), try target.to_int())
@@ -101,7 +113,11 @@ pub fn parse_model_command(line: Str) -> ModelCommand? {
 
 fn parse_number(word: Str) -> Size? { Size.of(try word.to_int()) }
 
+// The claims on what's sent call these writers, so each writer claims its own text. Otherwise a
+// slip in one would be in those claims too.
 pub fn target_line(tick: Size, target: Position, mode: Mode) -> Text {
+  claim result == "target {tick} {target} {mode.name}\n"
+
   "target {tick} {target} {mode.name}\n"
 }
 
@@ -112,13 +128,20 @@ pub fn briefing_line(briefing: Briefing) -> Text {
 }
 
 pub fn force_line(step: Step) -> Text {
+  claim result == "force {step.number} {step.force} tick={step.tick} {delay_fields(step.delay)}\n"
+
   "force {step.number} {step.force} tick={step.tick} {delay_fields(step.delay)}\n"
 }
 
 pub fn guess_line(number: Size, guess: Guess) -> Text {
+  claim result == "guess {number} target={guess.target} {delay_fields(guess.delay)}\n"
+
   "guess {number} target={guess.target} {delay_fields(guess.delay)}\n"
 }
 
 fn delay_fields(delay: Delay) -> Text {
+  claim result
+    == "guessed={delay.guessed_ticks} held={delay.held_ticks} error={delay.error} gap={delay.gap}"
+
   "guessed={delay.guessed_ticks} held={delay.held_ticks} error={delay.error} gap={delay.gap}"
 }

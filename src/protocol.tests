@@ -48,3 +48,10 @@ test "the rig's lines hold whole numbers" {
   expect parse_rig_command("force 3 -20") == :force(3, -20)
   expect parse_rig_command(each("", "tick -1", "force 3", "force 3 NaN", "force 3 1.5")) is none
 }
+
+test "a command's numbers are read exactly, whatever their size" (number: Size, value: Int) {
+  expect parse_rig_command("tick {number}") == :tick(number)
+  expect parse_rig_command("force {number} {value}") == :force(number, value)
+  expect parse_model_command("step {number} {value}") == :step(number, value)
+  expect parse_model_command("report {number}") == :report(number)
+}

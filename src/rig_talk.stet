@@ -17,6 +17,24 @@ pub fn serve(edit connection: Connection) {
     last protocol.next_line returned line and protocol.declares(line, actuator, pace)
   }
 
+  // Each command is the rig's latest line, and goes to the run that it started.
+  claim before answer(id, command) {
+    Shared.start returned id
+      and last protocol.next_line returned line
+      and protocol.parse_rig_command(line) == command
+  }
+
+  // The rig is sent no target but the latest answer, and gets that before its next line is read.
+  claim before Connection.send(_, bytes) {
+    if bytes.starts_with("target") { last answer returned some(line) and bytes == line.bytes }
+  }
+
+  claim before protocol.next_line(_) {
+    if last answer returned some(line) {
+      last Connection.send(_, bytes) returned _ and bytes == line.bytes
+    }
+  }
+
   (actuator, pace) = protocol.parse_start(protocol.next_line(edit connection))
     else return connection.send("end bad_start\n")
   id = Shared.start(actuator, pace) catch refusal { return connection.send("end {refusal}\n") }
@@ -33,6 +51,17 @@ pub fn serve(edit connection: Connection) {
 
 // It uses only Shared, which can't wait, so nothing that the model does can hold up a tick.
 fn answer(id: RunId, command: RigCommand) -> Text? uses Shared {
+  claim Shared.tick.calls.size + Shared.measure.calls.size == 1
+  claim match command {
+    :tick(number) => if last Shared.tick(id, number) returned (target, mode) {
+      succeeds and result == protocol.target_line(number, target, mode)
+    } else {
+      fails and Shared.tick(id, number) failed _
+    }
+    :force(tick, force) => Shared.measure(id, tick, force) called
+      and (if succeeds { result is none } else { Shared.measure failed _ })
+  }
+
   match command {
     :tick(number) => {
       (target, mode) = Shared.tick(id, number)
