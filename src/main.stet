@@ -9,7 +9,16 @@ import tasks
 import server/config
 import server/listener
 import ./lab
+import ./model_talk
+import ./rig_talk
 import ./talk
+
+// Nothing changes a run but the conversations, whose claims say how.
+claim never uses lab.Shared.start except [rig_talk.serve]
+claim never uses lab.Shared.end except [rig_talk.serve]
+claim never uses lab.Shared.tick except [rig_talk.answer]
+claim never uses lab.Shared.measure except [rig_talk.answer]
+claim never uses lab.Shared.request except [model_talk.take_step]
 
 data Options is cli.Cli {
   listen: net.Address,  // where the rig, the model and observers connect

@@ -64,6 +64,15 @@ test "a client that doesn't sign in is turned away" {
   })
 }
 
+test "a token that's nearly right gets the same refusal as any other" {
+  right = token_of("rig")
+  wrong = each("{right}x", "{right[..right.size - 1]}", right.upper_ascii(), "rig", "rig:{right}")
+  with_relay(() => {
+    expect last_words("a", "login {wrong}\n{declaration}") == "end bad_token\n"
+    start_rig()
+  })
+}
+
 test "a shutdown doesn't wait for an idle client" {
   with_relay(() => {
     expect send("a", "") == ""

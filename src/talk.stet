@@ -4,6 +4,7 @@ import tasks
 import server/auth_throttle
 import server/config
 import server/listener { Connection }
+import ./lab { Shared }
 import ./model_talk
 import ./protocol
 import ./report
@@ -15,7 +16,23 @@ pub const options: listener.Options = listener.Options {
   limits: tasks.Limits { cpu: :per_slice(10s), memory: 1 << 20 },
 }
 
+spec fn is_signed_in_as(name: Str) -> Bool {
+  last auth_throttle.verify_token_text returned :valid(owner) and owner == name
+}
+
 pub fn handle_connection(edit connection: Connection, tokens: config.Tokens) {
+  // Only the rig's token starts a run, ticks or measures, and only the model's sends a step.
+  claim before Shared.start(_, _) { is_signed_in_as("rig") }
+  claim before Shared.tick(_, _) { is_signed_in_as("rig") }
+  claim before Shared.measure(_, _, _) { is_signed_in_as("rig") }
+  claim before Shared.request(_, _, _) { is_signed_in_as("model") }
+
+  // A client with no token is sent nothing but a fixed refusal.
+  claim before Connection.send(_, bytes) {
+    auth_throttle.verify_token_text returned :valid(_)
+      or bytes is "end bad_line\n" | "end bad_token\n" | "end try_later\n"
+  }
+
   line = protocol.next_line(edit connection)
   ["login", token] = line.words().list() else return connection.send("end bad_line\n")
   name = match auth_throttle.verify_token_text(connection.socket, token, tokens) {
