@@ -27,13 +27,18 @@ pub fn send(edit connection: Connection, wanted: RunId?) {
   }
 }
 
-// A line for each step that the lab said was guessed.
-spec fn lines_of(steps: [CallOf<Shared.guess>]) -> [u8] {
-  steps.flat_map(step => if step.result is some(some(guess)) {
-    protocol.guess_line(step.args.number, guess).bytes
-  } else {
-    []
-  })
+// A step has a line only if the lab said that it was guessed.
+spec fn line_of(step: CallOf<Shared.guess>) -> [u8] {
+  opaque
+  some(some(guess)) = step.result else return []
+  protocol.guess_line(step.args.number, guess).bytes
+}
+
+spec fn lines_of(steps: [CallOf<Shared.guess>]) -> [u8] { steps.flat_map(step => line_of(step)) }
+
+proof fn page_grows(steps: [CallOf<Shared.guess>], earlier: [CallOf<Shared.guess>], start: Int) {
+  require 0 <= start <= earlier.size, steps.size == earlier.size + 1, earlier.is_prefix_of(steps)
+  claim lines_of(steps[start..]) == lines_of(earlier[start..]) + line_of(steps[earlier.size])
 }
 
 spec fn count_of(steps: [CallOf<Shared.guess>]) -> Int {
@@ -80,6 +85,7 @@ fn send_run(edit connection: Connection, id: RunId) {
     invariant guess_count == count_of(Shared.guess.calls)
     invariant worst_error == worst_error_of(Shared.guess.calls)
 
+    spec earlier = Shared.guess.calls
     number = index + 1
     if Shared.guess(id, number) is some(guess) {
       page.add(protocol.guess_line(number, guess))
@@ -87,6 +93,8 @@ fn send_run(edit connection: Connection, id: RunId) {
       worst_error = max(worst_error, guess.delay.error.abs())
     }
 
+    // Without this step, the proof takes a long search.
+    proof page_grows(Shared.guess.calls, earlier, steps_per_page * Connection.send.calls.size)
     if number % steps_per_page == 0 {
       connection.send(page)
       page.clear()
