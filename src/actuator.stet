@@ -9,7 +9,11 @@ pub type Speed = Int where 1 <= it <= 1_000_000_000_000
 
 pub data Limits { low: Position, high: Position, max_per_tick: Speed }
 
-pub fn Limits.is_in_travel(self, position: Int) -> Bool { @low <= position <= @high }
+pub fn Limits.is_in_travel(self, position: Int) -> Bool {
+  claim result == not (position < @low or position > @high)
+
+  @low <= position <= @high
+}
 
 // How many ticks it takes to cover a distance at the top speed.
 pub spec fn Limits.ticks_to_cover(self, distance: Int) -> Int {

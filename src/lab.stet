@@ -132,6 +132,7 @@ fn Lab.run(self, id: RunId) -> read Run? {
 
 pub fn Lab.tick(edit self, id: RunId, number: Size) -> (Position, Mode)
     fails LabRefusal | RigFault {
+  claim never panics
   claim succeeds == (id == @latest_id and old @live is some(run) and number == run.ticks + 1)
   claim if fails { identical(self, old self) }
 
@@ -155,6 +156,7 @@ pub fn Lab.tick(edit self, id: RunId, number: Size) -> (Position, Mode)
 }
 
 pub fn Lab.measure(edit self, id: RunId, tick: Size, force: Force) fails LabRefusal | RigFault {
+  claim never panics
   claim succeeds
     == (id == @latest_id
       and old @live is some(run)
@@ -192,6 +194,8 @@ pub fn Lab.briefing(self) -> Briefing? {
 }
 
 pub fn Lab.request(edit self, id: RunId, number: Size, target: Int) fails LabRefusal | StepRefusal {
+  claim never panics
+
   // A step that was meant for an earlier run never moves the rig.
   claim if id != old @latest_id { fails and identical(self, old self) }
   claim if succeeds {

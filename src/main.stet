@@ -2,6 +2,7 @@
 //
 // Joins a steadily ticking test rig to a bridge model that answers irregularly. README.md describes
 // the protocol. TOKENS holds `name:token` pairs, which must include the names `rig` and `model`.
+must only panic explicitly
 
 import cli
 import net
