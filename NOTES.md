@@ -18,7 +18,7 @@
 
 ## Other rules
 - A step that comes up to half a step late still arrives on schedule. A later one takes as many ticks to blend back as were guessed, and the lost time isn't made up.
-- A guess follows its parabola for one step at most, and then a straight line. Near an end of the travel it slows early.
+- A guess follows its parabola for one step at most, and then a straight line. However sharp the parabola, it takes at least a step to turn round from the top speed. Near an end of the travel it slows early.
 - With `guess=0` there's no time to slow down, so the rig stops dead when the model is late.
 - The rig holds until the first step, which is never late.
 - If the rig is lost before a step is measured, the model gets `error run_ended` in place of the force. That step is still in the report if it was guessed. Guesses after the model's last step belong to no step, and aren't reported.

@@ -33,8 +33,13 @@ pub fn Trend.passing_velocity(self, limits: Limits, step_ticks: StepTicks) -> F6
 
 // The acceleration in the tick that begins `elapsed` ticks after the latest target. A parabola soon
 // runs away, so after one step the curve goes on in a straight line.
-pub fn Trend.acceleration(self, elapsed: Int, step_ticks: StepTicks) -> F64 {
-  if elapsed < step_ticks { F64(@bend()) / F64(step_ticks * step_ticks) } else { 0.0 }
+pub fn Trend.acceleration(self, elapsed: Int, limits: Limits, step_ticks: StepTicks) -> F64 {
+  if elapsed >= step_ticks { return 0.0 }
+
+  // A curve that the rig can keep up with takes at least a step to turn round from the top speed. A
+  // faster one may bend sharply enough to do that in one tick.
+  top = 2.0 * F64(limits.max_per_tick) / F64(step_ticks)
+  (F64(@bend()) / F64(step_ticks * step_ticks)).clamp(-top, top)
 }
 
 // The highest speed from which a Blend can turn the rig around within `room`, with a tick to spare.

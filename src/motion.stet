@@ -120,14 +120,14 @@ fn Motion.follow(edit self, blend: Blend) -> Mode {
 fn Motion.guess(edit self) -> Mode {
   require @guessed_ticks < @pace.guess_ticks
 
+  limits = @actuator.limits
   is_extending = @guessed_ticks < @pace.guess_ticks / 2
   acceleration = if is_extending {
-    @trend.acceleration(@guessed_ticks, @pace.step_ticks)
+    @trend.acceleration(@guessed_ticks, limits, @pace.step_ticks)
   } else {
     -@velocity / F64(@pace.guess_ticks - @guessed_ticks)
   }
 
-  limits = @actuator.limits
   ahead = curve.shifted(@position(), @velocity).clamp(limits.low, limits.high)
   velocity = (@velocity + acceleration).clamp(
     -curve.safe_speed(ahead - limits.low, limits, @pace.step_ticks),

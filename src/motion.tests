@@ -65,6 +65,13 @@ test "a long guess stops speeding up after one step" {
   expect motion.ticks(7).map(tick => tick.1) == [1690, 1960, 2250, 2560, 2880, 3200, 3520]
 }
 
+test "a guess turns gradually, even if the curve was far too fast for the rig" {
+  var motion = motion_at_zero(Limits { ..roomy, max_per_tick: 1000 }, 40, 40)
+  for target in [4_000_000, 0] { _ = motion.go_to(target) }
+  expect motion.go_to(-3_000_000).last_items(2) == [-2_999_000, -3_000_000]
+  expect motion.ticks(3).map(tick => tick.1) == [-3_000_975, -3_001_900, -3_002_775]
+}
+
 test "a guess eases up to the end of the travel" {
   side = each(1, -1)
   var motion = motion_at_zero(Limits { low: -10_000, high: 10_000, max_per_tick: 1000 }, 12, 200)
@@ -118,4 +125,103 @@ test "the speed never jumps, wherever the targets are and however late they come
   for at in 2..path.size {
     expect (path[at] - 2 * path[at - 1] + path[at - 2]).abs() <= 202
   }
+}
+
+// Each step is a target and how many ticks the next one is late by.
+fn expect_smooth(limits: Limits, pace: Pace, steps: [(Position, Size)]) {
+  // At worst, the rig goes from full speed one way to full speed the other in a quarter of a step,
+  // or from full speed to a stop in half of the guess. Rounding adds 2 nm.
+  top = limits.max_per_tick
+  move_limit = 8 * top / pace.step_ticks + 2
+  stop_limit = max(move_limit, top / max(pace.guess_ticks.ceil_div(2), 1) + 2)
+
+  var motion = motion_at_zero(limits, pace.step_ticks, pace.guess_ticks)
+  var position = 0, velocity = 0, was_slowing = false
+  for (target, delay) in steps {
+    moves = motion.go_to(target).map(next => (Mode.move, next))
+    for (mode, next) in moves + motion.ticks(delay) {
+      // Half of a tick's change of speed only shows in the next tick's distance.
+      limit = if was_slowing or mode is :slow | :hold { stop_limit } else { move_limit }
+      expect (next - position - velocity).abs() <= limit
+      was_slowing = mode is :slow
+      velocity = next - position
+      position = next
+    }
+  }
+}
+
+type Reach = Int where 1 <= it <= 2000
+type TopSpeed = Int where 100 <= it <= 5000
+type AnyTicks = Int where 0 <= it <= 200
+
+test "changes of speed are spread out at any pace" (
+  steps: [(Near, AnyTicks)],
+  extra_step_ticks: AnyTicks,
+  guess_ticks: AnyTicks,
+  reach: Reach,
+  max_per_tick: TopSpeed,
+) {
+  expect_smooth(
+    Limits { low: -30 * reach, high: 30 * reach, max_per_tick },
+    Pace { step_ticks: 1 + extra_step_ticks, guess_ticks },
+    steps.map(((target, delay)) => (Position(target * reach), Size(delay))),
+  )
+}
+
+test "changes of speed are spread out in every run of three harsh steps" {
+  pace = Pace { step_ticks: each(1, 2, 5, 9, 16, 50), guess_ticks: each(0, 1, 2, 3, 19, 100) }
+  end: Position = each(1000, 10_000, 100_000)
+  var choices = List<(Position, Size)>()
+  for target in [-end, 0, end * 9 / 10] {
+    for delay in [1, pace.step_ticks / 2, pace.guess_ticks + 2] { choices.push((target, delay)) }
+  }
+
+  limits = Limits { low: -end, high: end, max_per_tick: 1000 }
+  for first in choices {
+    for second in choices {
+      for third in choices { expect_smooth(limits, pace, [first, second, third]) }
+    }
+  }
+}
+
+test "changes of speed are spread out at the slowest pace, over the longest travel" {
+  end = 100_000_000_000
+  expect_smooth(
+    Limits { low: -end, high: end, max_per_tick: 1_000_000 },
+    Pace { step_ticks: 1_000_000, guess_ticks: 1_000_000 },
+    [(end / 2, 1_000_001), (-end, 1)],
+  )
+}
+
+// In a short travel the rig never nears its top speed, so even a dead stop passes `expect_smooth`.
+test "a move is never cut short by the end of the travel or the speed limit" (
+  steps: [(Near, AnyTicks)],
+  extra_step_ticks: AnyTicks,
+  guess_ticks: AnyTicks,
+  reach: Reach,
+  max_per_tick: TopSpeed,
+) {
+  limits = Limits { low: -30 * reach, high: 30 * reach, max_per_tick }
+  var motion = motion_at_zero(limits, 1 + extra_step_ticks, guess_ticks)
+  for (target, delay) in steps {
+    motion.head_for(target * reach)
+    plan = motion.blend else panic("it has just set off")
+    for ticks_left in reverse 0..plan.ticks {
+      (previous, planned) = (motion.position(), plan.at(ticks_left).0)
+      _ = motion.tick()
+      is_at_top_speed = (motion.position() - previous).abs() == max_per_tick
+      expect limits.low <= planned <= limits.high
+      expect (motion.position() - planned).abs() <= if is_at_top_speed { 1 } else { 0 }
+    }
+
+    expect motion.destination() is none
+    _ = motion.ticks(delay)
+  }
+}
+
+test "a plan that rounds to a nanometer over the top speed is held to it" {
+  var motion = motion_at_zero(Limits { low: -900, high: 900, max_per_tick: 128 }, 12, 14)
+  _ = motion.go_to(-870)
+  _ = motion.ticks(13)
+  expect motion.go_to(750)[5..9] == [-514, -387, -259, -131]  // The plan has -258 and -130.
 }
