@@ -1,33 +1,15 @@
 // Checks the built relay for what a simulation can't show: real sockets, real timing and a long
 // run. A rig with a damper and a model of a swaying span work against each other through it.
-import exec
 import net
 import random
-import settings
 import tasks
-import server/listener { Connection }
+import ./client { ask, read_line, sign_in }
 
 const travel = 50_000_000
 const max_per_tick = 200_000
 
 // The model takes a random time of up to `max_thought_ms` over each step.
 data Trial { steps: Int, step_ticks: Int, guess_ticks: Int, tick: Duration, max_thought_ms: Int }
-
-fn read_line(edit connection: Connection) -> Text { connection.read_line(512).utf8_lossy() }
-
-fn ask(edit connection: Connection, line: Str) -> Text {
-  connection.send("{line}\n")
-  read_line(edit connection)
-}
-
-fn sign_in(socket: net.Conn, name: Str) -> Connection {
-  var connection = listener.wrap_outgoing(socket.id(), 30s)
-  if ask(edit connection, "login 0123456789abcdef-{name}") != "welcome {name}" {
-    panic("can't sign in")
-  }
-
-  connection
-}
 
 // The force depends only on the position, so the model can tell where it was measured.
 fn damper_force(position: Int) -> Int { 3 * position }
@@ -89,22 +71,12 @@ fn play_model(port: net.Port, trial: Trial) {
 }
 
 fn main() {
-  program = Env.get("PROGRAM") else panic("PROGRAM isn't set")
-  port = settings.port("PORT") else panic("PORT isn't set")
-  command = exec.any_program(program, ["--listen", "127.0.0.1:{port}"])
-  tokens = exec.EnvVar {
-    name: "TOKENS",
-    value: "rig:0123456789abcdef-rig,model:0123456789abcdef-model",
-  }
-
-  start = exec.Start { output: :pipe, error: :inherit, settings: [tokens] }
   for trial in [
     Trial { steps: 200, step_ticks: 10, guess_ticks: 10, tick: 1ms, max_thought_ms: 20 },
     Trial { steps: 10_000, step_ticks: 1, guess_ticks: 3, tick: 0s, max_thought_ms: 0 },
   ] {
-    :started(relay) = exec.start(command, start) else panic("the relay didn't start")
-    if Exec.stream(relay, :output)?.next() is none { panic("the relay didn't start") }
-    _ = tasks.all(() => play_rig(port, trial), () => play_model(port, trial))
-    if exec.stop(relay, :term, 10s) is not :exited(0) { panic("the relay didn't stop cleanly") }
+    client.with_relay([], port => {
+      _ = tasks.all(() => play_rig(port, trial), () => play_model(port, trial))
+    })
   }
 }

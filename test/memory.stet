@@ -1,0 +1,92 @@
+// Fills the built relay's memory with steps, which a simulation can't do. Only new steps may then
+// be refused.
+import exec
+import net
+import tasks
+import server/listener { Connection }
+import ./client { ask, read_line, sign_in }
+
+// Steps take 64 bytes each, so these can't all fit.
+const memory = "16M"
+const too_many_steps = 270_000
+
+const never_woken = tasks.Notify.new()
+
+// Its force is the tick's number.
+type Rig { connection: Connection, ticks: Int = 0 }
+
+fn Rig.start(socket: net.Conn) -> Rig {
+  var connection = sign_in(socket, "rig")
+  line = "start position=0 low=-100 high=100 speed=1000 rate=1 step=1 guess=2"
+  if not ask(edit connection, line).starts_with("run ") { panic("no run") }
+  Rig { connection }
+}
+
+// Returns the tick's mode.
+fn Rig.tick(edit self) -> Text {
+  @ticks += 1
+  reply = ask(edit @connection, "tick {@ticks}\nforce {@ticks} {@ticks}")
+  ["target", _, _, mode] = reply.words().list() else panic("no target")
+  mode
+}
+
+// Sends late steps until one is refused. Returns the reply to each that was accepted.
+fn fill(edit rig: Rig, edit model: Connection) -> List<Text> {
+  var forces = List<Text>()
+  for step in 1..too_many_steps {
+    model.send("step {step} {step % 2}\n")
+    while rig.tick() != "arrive" {
+      if model.wait_for_input_or(never_woken, 0s, () => false) is :input { break }
+    }
+
+    reply = read_line(edit model)
+    if reply == "error out_of_memory" { return forces }
+    if not reply.starts_with("force {step} {rig.ticks} ") { panic("the wrong force") }
+    if rig.tick() != "extend" { panic("it didn't guess") }
+    forces.push(reply)
+  }
+
+  panic("no step was refused")
+}
+
+fn play(port: net.Port) {
+  (rig_socket, model_socket) = (net.connect("127.0.0.1", port), net.connect("127.0.0.1", port))
+  var rig = Rig.start(rig_socket), model = sign_in(model_socket, "model")
+  _ = ask(edit model, "join")
+  forces = fill(edit rig, edit model)
+  count = forces.size
+  if count < too_many_steps / 10 { panic("steps were refused with memory to spare") }
+
+  // The rig comes to a hold, and keeps getting targets while the model stops reading with more
+  // reports on their way than its socket can take.
+  _ = rig.tick()
+  model.send("report\n".repeat(10))
+  for _ in 0..500 {
+    if rig.tick() != "hold" { panic("the rig didn't hold") }
+    _ = tasks.sleep(1ms)
+  }
+
+  // A model that dials in again gets the forces that it had before.
+  new_socket = net.connect("127.0.0.1", port)
+  model = sign_in(new_socket, "model")
+  if not ask(edit model, "join").starts_with("run 1 next={count + 1} ") { panic("can't rejoin") }
+  for step in [1, count] {
+    if ask(edit model, "step {step} {step % 2}") != forces[step - 1] {
+      panic("a repeated step didn't get its force")
+    }
+  }
+
+  // The report is larger than a connection's memory. A parabola misses 0, 1, 0, 1 by 4.
+  model.send("report\n")
+  for step in 2..=count {
+    if not read_line(edit model).starts_with("guess {step} ") { panic("the report lacks a step") }
+  }
+
+  if read_line(edit model) != "report 1 steps={count} guesses={count - 1} worst_error=4" {
+    panic("the report has the wrong totals")
+  }
+}
+
+fn main() {
+  client.with_relay([exec.EnvVar { name: "STET_MEMORY", value: memory }], port => play(port))
+}
