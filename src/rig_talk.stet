@@ -35,6 +35,14 @@ pub fn serve(edit connection: Connection) {
     }
   }
 
+  // No command is skipped, and no target is sent twice. The one more is `start`, and its reply.
+  claim before protocol.next_line(_) {
+    if protocol.next_line called {
+      protocol.next_line.calls.size == answer.calls.size + 1
+        and Connection.send.calls.size == Shared.tick.calls.size + 1
+    }
+  }
+
   (actuator, pace) = protocol.parse_start(protocol.next_line(edit connection))
     else return connection.send("end bad_start\n")
   id = Shared.start(actuator, pace) catch refusal { return connection.send("end {refusal}\n") }
