@@ -7,6 +7,8 @@
 - **Does the rig have a limit on acceleration?** SPEC.md names none, so none is declared. Changes of speed are spread over part of a step.
 - **May the rig turn back before it arrives?** It may. A damper's force depends on its speed, so the rig passes each target at the velocity of the model's curve. If a guess has stopped near the target or beyond it, the rig backs up for a run at it. A model that jumps and then stands still is overshot, inside the travel.
 - **Must a report outlive the relay?** It's taken not to. Nothing is saved, but the model gets each step's figures with its force.
+- **Should old reports make way for a live run?** They don't. Once past runs have filled the memory, each new run gets fewer steps, or none until the relay is restarted. The other choice is to lose reports that nobody may have read.
+- **Can a step be repeated after its run has ended?** It can't. A model that's disconnected while the rig measures its last step and hangs up never gets that force.
 
 ## Rules that must always hold
 1. The rig is never sent a target outside the travel that it declared.
@@ -15,6 +17,7 @@
 4. The model gets exactly one force for each step, measured when the rig was commanded to that step's target.
 5. Guessing stops after the allowed number of ticks, and the rig then stands still until the model answers.
 6. The report names every step that was guessed, and no other, and says how far off each guess was.
+7. A step that's accepted is reached, if the rig keeps ticking.
 
 ## Other rules
 - A step that comes up to half a step late still arrives on schedule. A later one takes as many ticks to blend back as were guessed, and the lost time isn't made up.
