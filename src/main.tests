@@ -231,6 +231,20 @@ test "the rig's last force reaches the model, though its run ends at once" {
   })
 }
 
+test "a model that was away when the run ended still gets its last force" {
+  with_relay(() => {
+    start_rig()
+    join_model()
+    _ = send("model", "step 1 160\n")
+    close("model")
+    join_model()
+    play_ticks(1, 4)
+    close("rig")
+    wait(1s)
+    expect send("model", "step 1 160\n") == first_force
+  })
+}
+
 test "the model is told when the rig is lost, and its steps don't reach the next run" {
   with_relay(() => {
     start_rig()
