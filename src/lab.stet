@@ -196,32 +196,29 @@ pub fn Lab.briefing(self) -> Briefing? {
 pub fn Lab.request(edit self, id: RunId, number: Size, target: Int) fails LabRefusal | StepRefusal {
   claim never panics
 
-  // A step that was meant for an earlier run never moves the rig.
-  claim if id != old @latest_id { fails and identical(self, old self) }
-  claim if succeeds {
-    old @live is some(earlier)
-      and @live is some(run)
-      and run.target_of(number) == target
-      and run.ticks == earlier.ticks
-      and run.measured_ticks == earlier.measured_ticks
-  } else {
-    identical(self, old self)
-  }
-
-  // A repeated step is always accepted, however short memory is. Nothing but a lack of memory
-  // refuses the next step, if it's inside the travel.
-  claim if id == old @latest_id and old @live is some(run) {
-    if run.target_of(number) == target {
-      succeeds and identical(self, old self)
-    } else if run.open_step is none
-        and number == run.steps.size + 1
-        and run.motion.actuator.limits.is_in_travel(target) {
-      succeeds or fails :out_of_memory
+  // A repeated step is accepted for as long as its run is kept, however short memory is. Nothing
+  // but a lack of memory refuses the live run's next step, if it's inside the travel. Any other
+  // step is refused, so one that was meant for an earlier run never moves the rig.
+  claim if (old self).run_with(id) is some(run) and run.target_of(number) == target {
+    succeeds and identical(self, old self)
+  } else if id == old @latest_id
+      and old @live is some(run)
+      and run.open_step is none
+      and number == run.steps.size + 1
+      and run.motion.actuator.limits.is_in_travel(target) {
+    if succeeds {
+      @live is some(later)
+        and later.target_of(number) == target
+        and later.ticks == run.ticks
+        and later.measured_ticks == run.measured_ticks
     } else {
-      fails
+      fails :out_of_memory
     }
+  } else {
+    fails
   }
 
+  claim if fails { identical(self, old self) }
   claim if fails :out_of_memory { config.has_memory_for_growth returned false }
 
   edit run = @live_run(id) else fail LabRefusal.run_ended
