@@ -221,9 +221,10 @@ pub fn Lab.request(edit self, id: RunId, number: Size, target: Int) fails LabRef
   claim if fails { identical(self, old self) }
   claim if fails :out_of_memory { config.has_memory_for_growth returned false }
 
+  if @run(id)?.target_of(number) == target { return }
   edit run = @live_run(id) else fail LabRefusal.run_ended
 
-  // A new step may make the list double in size. A repeated one needs no room.
+  // A new step may make the list double in size.
   if number > run.step_count()
       and not config.has_memory_for_growth(2 * bytes_per_step * run.steps.size) {
     fail LabRefusal.out_of_memory

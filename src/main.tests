@@ -242,6 +242,7 @@ test "a model that was away when the run ended still gets its last force" {
     close("rig")
     wait(1s)
     expect send("model", "step 1 160\n") == first_force
+    expect send("model", "step 1 161\nstep 2 160\n") == "error run_ended\nerror run_ended\n"
   })
 }
 
