@@ -8,7 +8,6 @@
 - **May the rig turn back before it arrives?** It may. A damper's force depends on its speed, so the rig passes each target at the velocity of the model's curve. If a guess has stopped near the target or beyond it, the rig backs up for a run at it. A model that jumps and then stands still is overshot, inside the travel.
 - **Must a report outlive the relay?** It's taken not to. Nothing is saved, but the model gets each step's figures with its force.
 - **Should old reports make way for a live run?** They don't. Once past runs have filled the memory, each new run gets fewer steps, or none until the relay is restarted. The other choice is to lose reports that nobody may have read.
-- **Can a step be repeated after its run has ended?** It can't. A model that's disconnected while the rig measures its last step and hangs up never gets that force.
 
 ## Rules that must always hold
 1. The rig is never sent a target outside the travel that it declared.
@@ -27,5 +26,5 @@
 - If the rig is lost before a step is measured, the model gets `error run_ended` in place of the force. That step is still in the report if it was guessed. Guesses after the model's last step belong to no step, and aren't reported.
 - A rig or an observer that's silent for 60 seconds is dropped. A model may be silent for any time, but one that closes its sending side counts as gone.
 - Several connections may sign in as the model. The first target that's accepted for a step stands.
-- Reports cover the live run and the last 16 that had a step. A plain `report` is about the latest run that has a step. Run IDs start again from 1 when the relay does.
+- Reports, `join ID` and repeated steps cover the live run and the last 16 that had a step. A plain `report` is about the latest run that has a step. Run IDs start again from 1 when the relay does.
 - The steps of all those runs share the relay's memory. When it's nearly full, new steps are refused and the rig slows to a hold.

@@ -175,18 +175,22 @@ pub fn Lab.measure(edit self, id: RunId, tick: Size, force: Force) fails LabRefu
   if run.measure(tick, force) { changed.wake_all() }
 }
 
-pub fn Lab.briefing(self) -> Briefing? {
-  claim (result is none) == (@live is none)
-  claim if result is some(briefing) and @live is some(run) {
-    briefing.id == @latest_id
+// Describes the run that's wanted, or else the live one.
+pub fn Lab.briefing(self, wanted: RunId?) -> Briefing? {
+  claim match if wanted is some(id) { @run_with(id) } else { @live } {
+    some(run) => result is some(briefing)
+      and briefing.id == (wanted else @latest_id)
       and briefing.next_step == run.steps.size + 1
       and briefing.actuator == run.motion.actuator
       and briefing.pace == run.motion.pace
+    none => result is none
   }
 
-  run = try @live
+  if wanted is none and @live is none { return none }
+  id = wanted else @latest_id
+  run = try @run(id)
   Briefing {
-    id: @latest_id,
+    id,
     next_step: run.steps.size + 1,
     actuator: run.motion.actuator,
     pace: run.motion.pace,

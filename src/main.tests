@@ -246,6 +246,36 @@ test "a model that was away when the run ended still gets its last force" {
   })
 }
 
+test "a model that dials in after its run has ended can name it, and get its force" {
+  has_next_run = each(false, true)
+  with_relay(() => {
+    start_rig()
+    join_model()
+    _ = send("model", "step 1 160\n")
+    close("model")
+    play_ticks(1, 4)
+    close("rig")
+    if has_next_run { start_rig(run: 2) }
+    login("model", "model")
+    expect send("model", "join 1\n")
+      == "run 1 next=2 position=160 low=-5000 high=8000 step=4 guess=6\n"
+    expect send("model", "step 1 160\nstep 2 0\n") == "{first_force}error run_ended\n"
+    if has_next_run { expect play_ticks(1, 1) == "target 1 0 hold\n" }
+  })
+}
+
+test "a model that names an unknown run stays in the one that it had joined" {
+  with_relay(() => {
+    start_rig()
+    login("model", "model")
+    expect send("model", "join 2\nstep 1 160\n") == "error no_such_run\nerror not_joined\n"
+    expect send("model", "join 1\n").starts_with("run 1 next=1 ")
+    expect send("model", "join 2\nstep 1 160\n") == "error no_such_run\n"
+    play_ticks(1, 4)
+    expect receive("model") == first_force
+  })
+}
+
 test "the model is told when the rig is lost, and its steps don't reach the next run" {
   with_relay(() => {
     start_rig()

@@ -1,7 +1,7 @@
 // The conversation with the model. A run keeps nothing about the model's connection, so a model
 // that loses it can dial in again, join, and repeat the step that it was waiting on.
 import server/listener { Connection, EndReason }
-import ./lab { RunId, Shared }
+import ./lab { Briefing, RunId, Shared }
 import ./protocol
 import ./report
 
@@ -13,6 +13,13 @@ pub fn serve(edit connection: Connection) {
       and protocol.parse_model_command(line) == :step(number, target)
   }
 
+  // It only joins the run that it asked for.
+  claim before join(_, briefing) {
+    last protocol.next_line returned line
+      and protocol.parse_model_command(line) is some(:join(wanted))
+      and last find_run(_, wanted) returned some(briefing)
+  }
+
   connection.read_timeout = connection.idle_timeout
   connection.idle_timeout = forever  // A step may take any time to compute.
   var joined: RunId? = none
@@ -22,7 +29,10 @@ pub fn serve(edit connection: Connection) {
     command = protocol.parse_model_command(protocol.next_line(edit connection))
       else return connection.send("end bad_line\n")
     match command {
-      :join => joined = join(edit connection)
+      :join(wanted) => match find_run(edit connection, wanted) {
+        some(briefing) => joined = join(edit connection, briefing)
+        none => connection.send("error no_such_run\n")
+      }
       :report(id) => report.send(edit connection, id)
       :step(number, target) => match joined {
         some(id) => take_step(edit connection, id, number, target)
@@ -32,23 +42,29 @@ pub fn serve(edit connection: Connection) {
   }
 }
 
-// Waits for a rig, and tells the model where its run stands.
-fn join(edit connection: Connection) -> RunId {
+// A model that names no run waits for a rig.
+fn find_run(edit connection: Connection, wanted: RunId?) -> Briefing? {
   claim if succeeds {
-    last Shared.briefing returned some(briefing)
-      and result == briefing.id
+    last Shared.briefing(wanted) returned found and result == found
+  }
+
+  if wanted is none {
+    wait_until(edit connection, () => Shared.briefing(none) is not none)
+  }
+
+  Shared.briefing(wanted)
+}
+
+// Tells the model where its run stands.
+fn join(edit connection: Connection, briefing: Briefing) -> RunId {
+  claim if succeeds {
+    result == briefing.id
       and last Connection.send(_, bytes) returned _
       and bytes == protocol.briefing_line(briefing).bytes
   }
 
-  loop {
-    if Shared.briefing() is some(briefing) {
-      connection.send(protocol.briefing_line(briefing))
-      return briefing.id
-    }
-
-    wait_until(edit connection, () => Shared.briefing() is not none)
-  }
+  connection.send(protocol.briefing_line(briefing))
+  briefing.id
 }
 
 // Sends one reply, which is the step's force or the reason that there's none.

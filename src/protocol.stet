@@ -101,7 +101,7 @@ pub fn parse_rig_command(line: Str) -> RigCommand? {
   }
 }
 
-pub type ModelCommand = join | step(number: Size, target: Int) | report(RunId?)
+pub type ModelCommand = join(RunId?) | step(number: Size, target: Int) | report(RunId?)
 
 pub fn parse_model_command(line: Str) -> ModelCommand? {
   claim if result is some(:step(number, target)) {
@@ -109,7 +109,8 @@ pub fn parse_model_command(line: Str) -> ModelCommand? {
   }
 
   match line.words().list() {
-    ["join"] => :join
+    ["join"] => :join(none)
+    ["join", id] => :join(try parse_number(id))
     ["step", number, target] => :step(try parse_number(number), try target.to_int())
     ["report"] => :report(none)
     ["report", id] => :report(try parse_number(id))

@@ -53,5 +53,6 @@ test "a command's numbers are read exactly, whatever their size" (number: Size, 
   expect parse_rig_command("tick {number}") == :tick(number)
   expect parse_rig_command("force {number} {value}") == :force(number, value)
   expect parse_model_command("step {number} {value}") == :step(number, value)
+  expect parse_model_command("join {number}") == :join(number)
   expect parse_model_command("report {number}") == :report(number)
 }
