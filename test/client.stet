@@ -2,7 +2,14 @@
 import exec
 import net
 import settings
+import tasks
 import server/listener { Connection }
+
+const never_woken = tasks.Notify.new()
+
+pub fn has_input(edit connection: Connection) -> Bool {
+  connection.wait_for_input_or(never_woken, 0s, () => false) is :input
+}
 
 pub fn read_line(edit connection: Connection) -> Text { connection.read_line(512).utf8_lossy() }
 
@@ -20,6 +27,24 @@ pub fn sign_in(socket: net.Conn, name: Str) -> Connection {
   connection
 }
 
+// Its force is the tick's number.
+pub type Rig { connection: Connection, pub readonly ticks: Int = 0 }
+
+pub fn Rig.start(socket: net.Conn) -> Rig {
+  var connection = sign_in(socket, "rig")
+  line = "start position=0 low=-100 high=100 speed=1000 rate=1 step=1 guess=2"
+  if not ask(edit connection, line).starts_with("run ") { panic("no run") }
+  Rig { connection }
+}
+
+// Returns the tick's mode.
+pub fn Rig.tick(edit self) -> Text {
+  @ticks += 1
+  reply = ask(edit @connection, "tick {@ticks}\nforce {@ticks} {@ticks}")
+  ["target", _, _, mode] = reply.words().list() else panic("no target")
+  mode
+}
+
 // Runs a new relay for as long as `play` takes, and checks that it then stops cleanly.
 pub fn with_relay<E>(extra_settings: [exec.EnvVar], play: fn(net.Port) fails E) {
   program = Env.get("PROGRAM") else panic("PROGRAM isn't set")
@@ -27,7 +52,7 @@ pub fn with_relay<E>(extra_settings: [exec.EnvVar], play: fn(net.Port) fails E) 
   command = exec.any_program(program, ["--listen", "127.0.0.1:{port}"])
   tokens = exec.EnvVar {
     name: "TOKENS",
-    value: "rig:0123456789abcdef-rig,model:0123456789abcdef-model",
+    value: "rig:0123456789abcdef-rig,model:0123456789abcdef-model,ann:0123456789abcdef-ann",
   }
 
   start = exec.Start { output: :pipe, error: :inherit, settings: extra_settings + [tokens] }

@@ -4,31 +4,11 @@ import exec
 import net
 import tasks
 import server/listener { Connection }
-import ./client { ask, read_line, sign_in }
+import ./client { Rig, ask, read_line, sign_in }
 
 // Steps take 64 bytes each, so these can't all fit.
 const memory = "16M"
 const too_many_steps = 270_000
-
-const never_woken = tasks.Notify.new()
-
-// Its force is the tick's number.
-type Rig { connection: Connection, ticks: Int = 0 }
-
-fn Rig.start(socket: net.Conn) -> Rig {
-  var connection = sign_in(socket, "rig")
-  line = "start position=0 low=-100 high=100 speed=1000 rate=1 step=1 guess=2"
-  if not ask(edit connection, line).starts_with("run ") { panic("no run") }
-  Rig { connection }
-}
-
-// Returns the tick's mode.
-fn Rig.tick(edit self) -> Text {
-  @ticks += 1
-  reply = ask(edit @connection, "tick {@ticks}\nforce {@ticks} {@ticks}")
-  ["target", _, _, mode] = reply.words().list() else panic("no target")
-  mode
-}
 
 // Sends late steps until one is refused. Returns the reply to each that was accepted.
 fn fill(edit rig: Rig, edit model: Connection) -> List<Text> {
@@ -36,7 +16,7 @@ fn fill(edit rig: Rig, edit model: Connection) -> List<Text> {
   for step in 1..too_many_steps {
     model.send("step {step} {step % 2}\n")
     while rig.tick() != "arrive" {
-      if model.wait_for_input_or(never_woken, 0s, () => false) is :input { break }
+      if client.has_input(edit model) { break }
     }
 
     reply = read_line(edit model)
