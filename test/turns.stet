@@ -12,9 +12,8 @@ const min_ticks = parts / 10
 
 const steps_per_page = 64
 
-fn take_late_steps(edit rig: Rig, edit model: Connection, count: Int) {
-  _ = ask(edit model, "join")
-  for step in 1..=count {
+fn take_late_steps(edit rig: Rig, edit model: Connection, first: Int, last: Int) {
+  for step in first..=last {
     model.send("step {step} 0\n")
     while rig.tick() != "arrive" {}
     if not read_line(edit model).starts_with("force {step} ") { panic("no force") }
@@ -42,7 +41,17 @@ fn expect_turns(edit rig: Rig, edit caller: Connection, command: Str, count: Siz
 fn play(port: net.Port) {
   [a, b, c] = List.filled_by(3, _ => net.connect("127.0.0.1", port)) else panic("there are three")
   var rig = Rig.start(a), model = sign_in(b, "model"), observer = sign_in(c, "ann")
-  take_late_steps(edit rig, edit model, parts * steps_per_page)
+  _ = ask(edit model, "join")
+
+  // Any command is long work if many are sent at once.
+  take_late_steps(edit rig, edit model, 1, 1)
+  for command in ["join", "join 1", "step 1 0", "step 9 0", "report", "report 9"] {
+    expect_turns(edit rig, edit model, command, parts)
+    if command.starts_with("report") { expect_turns(edit rig, edit observer, command, parts) }
+  }
+
+  take_late_steps(edit rig, edit model, 2, parts * steps_per_page)
+  expect_turns(edit rig, edit model, "report", 1)
   expect_turns(edit rig, edit observer, "report", 1)
 }
 
