@@ -4,6 +4,7 @@ import server/listener { Connection, EndReason }
 import ./lab { Briefing, RunId, Shared }
 import ./protocol
 import ./report
+import ./turns
 
 pub fn serve(edit connection: Connection) {
   // Each step is the model's latest line, and goes to the run that it last joined.
@@ -39,6 +40,8 @@ pub fn serve(edit connection: Connection) {
         none => connection.send("error not_joined\n")
       }
     }
+
+    turns.give_way_if_backlogged(edit connection)
   }
 }
 

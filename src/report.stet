@@ -1,8 +1,8 @@
 // Says which of a run's steps were guessed, and how far off they were.
-import tasks
 import server/listener { Connection }
 import ./lab { RunId, Shared }
 import ./protocol
+import ./turns
 
 // A run can have millions of steps, so the rig's ticks get a turn after each page of them.
 const steps_per_page = 64
@@ -13,6 +13,7 @@ pub fn serve_observer(edit connection: Connection) {
     some(:report(id)) = protocol.parse_model_command(protocol.next_line(edit connection))
       else return connection.send("end bad_line\n")
     send(edit connection, id)
+    turns.give_way_if_backlogged(edit connection)
   }
 }
 
@@ -98,7 +99,7 @@ fn send_run(edit connection: Connection, id: RunId) {
     if number % steps_per_page == 0 {
       connection.send(page)
       page.clear()
-      if tasks.sleep(0s) is not :woke { fail listener.EndReason.aborted }
+      turns.give_way(edit connection)
     }
   }
 
