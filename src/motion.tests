@@ -65,6 +65,14 @@ test "a long guess stops speeding up after one step" {
   expect motion.ticks(7).map(tick => tick.1) == [1690, 1960, 2250, 2560, 2880, 3200, 3520]
 }
 
+test "a guess keeps up a creep of less than a nanometer a tick" {
+  rise = each(400, 600)
+  var motion = motion_at_zero(roomy, 1000, 2000)
+  for step in 1..=3 { _ = motion.go_to(step * rise) }
+  _ = motion.ticks(1000)
+  expect motion.position() == 4 * rise
+}
+
 test "a guess turns gradually, even if the curve was far too fast for the rig" {
   var motion = motion_at_zero(Limits { ..roomy, max_per_tick: 1000 }, 40, 40)
   for target in [4_000_000, 0] { _ = motion.go_to(target) }
