@@ -162,6 +162,28 @@ type Reach = Int where 1 <= it <= 2000
 type TopSpeed = Int where 100 <= it <= 5000
 type AnyTicks = Int where 0 <= it <= 200
 
+test "a guess is the nearest nanometer to the parabola through the last three targets" (
+  oldest: i16,
+  middle: i16,
+  latest: i16,
+  extra_step_ticks: AnyTicks,
+) {
+  step_ticks = 1 + extra_step_ticks
+  var motion = motion_at_zero(roomy, step_ticks, 2 * step_ticks)
+  for target in [oldest, middle, latest] {
+    _ = motion.ticks(3)  // An earlier guess mustn't leave a mark.
+    _ = motion.go_to(Int(target))
+  }
+
+  for index, (_, position) in motion.ticks(step_ticks) {
+    t = F64(index + 1) / F64(step_ticks)
+    exact = F64(oldest) * t * (t + 1.0) / 2.0
+      - F64(middle) * t * (t + 2.0)
+      + F64(latest) * (t + 1.0) * (t + 2.0) / 2.0
+    expect (F64(position) - exact).abs() <= 0.501
+  }
+}
+
 test "changes of speed are spread out at any pace" (
   steps: [(Near, AnyTicks)],
   extra_step_ticks: AnyTicks,
