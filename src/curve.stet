@@ -27,7 +27,7 @@ pub fn Trend.predicted_target(self) -> Int { @latest + @rise() + @bend() }
 // unless it's too fast for the rig, or for the room that's left to speed up and slow down in.
 pub fn Trend.passing_velocity(self, limits: Limits, step_ticks: StepTicks) -> F64 {
   slope = (F64(@rise()) + F64(@bend()) / 2.0) / F64(step_ticks)
-  top = safe_speed(min(@latest - limits.low, limits.high - @latest), limits, step_ticks)
+  top = safe_speed(F64(min(@latest - limits.low, limits.high - @latest)), limits, step_ticks)
   slope.clamp(-top, top)
 }
 
@@ -45,8 +45,8 @@ pub fn Trend.acceleration(self, elapsed: Int, limits: Limits, step_ticks: StepTi
 // The highest speed from which a Blend can turn the rig around within `room`, with a tick to spare.
 // Keeping to it makes the rig ease up to an end of its travel, where the Actuator would stop it
 // dead.
-pub fn safe_speed(room: Int, limits: Limits, step_ticks: StepTicks) -> F64 {
-  min(F64(room) / (1.0 + F64(step_ticks) / 4.0), F64(limits.max_per_tick))
+pub fn safe_speed(room: F64, limits: Limits, step_ticks: StepTicks) -> F64 {
+  min(room / (1.0 + F64(step_ticks) / 4.0), F64(limits.max_per_tick))
 }
 
 pub data Waypoint { position: Position, velocity: F64 }

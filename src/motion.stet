@@ -25,6 +25,7 @@ pub type Motion {
   blend: Blend? = none,                        // none while the model is awaited
   ticks_left: Size = 0,                        // of the blend
   velocity: F64 = 0.0,
+  remainder: F64 = 0.0,  // how far the guess is past the whole nanometer that the rig was sent
 }
   claim @guessed_ticks <= @pace.guess_ticks
   claim if @blend is some(blend) { @actuator.limits.is_in_travel(blend.to.position) }
@@ -74,6 +75,7 @@ pub fn Motion.head_for(edit self, target: Position) {
   @ticks_left = blend.ticks
   @blend = blend
   @guessed_ticks = 0
+  @remainder = 0.0
 }
 
 // Moves on by one tick, whose target is then `position()`.
@@ -128,12 +130,16 @@ fn Motion.guess(edit self) -> Mode {
     -@velocity / F64(@pace.guess_ticks - @guessed_ticks)
   }
 
-  ahead = curve.shifted(@position(), @velocity).clamp(limits.low, limits.high)
+  (low, high) = (F64(limits.low), F64(limits.high))
+  ahead = (F64(@position()) + @remainder + @velocity).clamp(low, high)
   velocity = (@velocity + acceleration).clamp(
-    -curve.safe_speed(ahead - limits.low, limits, @pace.step_ticks),
-    curve.safe_speed(limits.high - ahead, limits, @pace.step_ticks),
+    -curve.safe_speed(ahead - low, limits, @pace.step_ticks),
+    curve.safe_speed(high - ahead, limits, @pace.step_ticks),
   )
-  @actuator.move_toward(curve.shifted(@position(), (@velocity + velocity) / 2.0))
+  distance = @remainder + (@velocity + velocity) / 2.0
+  wanted = curve.shifted(@position(), distance)
+  @remainder = distance - (F64(wanted) - F64(@position()))
+  @actuator.move_toward(wanted)
   @velocity = velocity
   @guessed_ticks += 1
   if is_extending { :extend } else { :slow }

@@ -87,7 +87,8 @@ test "a guess eases up to the end of the travel" {
 
   var position = 9000, speed = 250
   for (_, next) in motion.ticks(200) {
-    expect speed * 3 / 4 - 1 <= side * next - position <= speed
+    // Below a nanometer a tick, the rig moves on some ticks and not on others.
+    expect speed * 3 / 4 - 1 <= side * next - position <= max(speed, 1)
     speed = side * next - position
     position = side * next
   }
@@ -224,22 +225,15 @@ test "changes of speed are spread out at the slowest pace, over the longest trav
 }
 
 // In a short travel the rig never nears its top speed, so even a dead stop passes `expect_smooth`.
-test "a move is never cut short by the end of the travel or the speed limit" (
-  steps: [(Near, AnyTicks)],
-  extra_step_ticks: AnyTicks,
-  guess_ticks: AnyTicks,
-  reach: Reach,
-  max_per_tick: TopSpeed,
-) {
-  limits = Limits { low: -30 * reach, high: 30 * reach, max_per_tick }
-  var motion = motion_at_zero(limits, 1 + extra_step_ticks, guess_ticks)
+fn expect_as_planned(limits: Limits, pace: Pace, steps: [(Position, Size)]) {
+  var motion = motion_at_zero(limits, pace.step_ticks, pace.guess_ticks)
   for (target, delay) in steps {
-    motion.head_for(target * reach)
+    motion.head_for(target)
     plan = motion.blend else panic("it has just set off")
     for ticks_left in reverse 0..plan.ticks {
       (previous, planned) = (motion.position(), plan.at(ticks_left).0)
       _ = motion.tick()
-      is_at_top_speed = (motion.position() - previous).abs() == max_per_tick
+      is_at_top_speed = (motion.position() - previous).abs() == limits.max_per_tick
       expect limits.low <= planned <= limits.high
       expect (motion.position() - planned).abs() <= if is_at_top_speed { 1 } else { 0 }
     }
@@ -249,9 +243,36 @@ test "a move is never cut short by the end of the travel or the speed limit" (
   }
 }
 
+test "a move is never cut short by the end of the travel or the speed limit" (
+  steps: [(Near, AnyTicks)],
+  extra_step_ticks: AnyTicks,
+  guess_ticks: AnyTicks,
+  reach: Reach,
+  max_per_tick: TopSpeed,
+) {
+  expect_as_planned(
+    Limits { low: -30 * reach, high: 30 * reach, max_per_tick },
+    Pace { step_ticks: 1 + extra_step_ticks, guess_ticks },
+    steps.map(((target, delay)) => (Position(target * reach), Size(delay))),
+  )
+}
+
+test "a guess that creeps up to the end of the travel is at rest there" {
+  expect_as_planned(
+    Limits { low: -23_580, high: 23_580, max_per_tick: 189 },
+    Pace { step_ticks: 14, guess_ticks: 44 },
+    [(22_008, 37), (23_580, 0)],
+  )
+  expect_as_planned(
+    Limits { low: -420, high: 420, max_per_tick: 100 },
+    Pace { step_ticks: 32, guess_ticks: 60 },
+    [(406, 30), (420, 0)],
+  )
+}
+
 test "a plan that rounds to a nanometer over the top speed is held to it" {
   var motion = motion_at_zero(Limits { low: -900, high: 900, max_per_tick: 128 }, 12, 14)
-  _ = motion.go_to(-870)
-  _ = motion.ticks(13)
+  _ = motion.go_to(-898)
+  motion.velocity = -1.0 / 6.0
   expect motion.go_to(750)[5..9] == [-514, -387, -259, -131]  // The plan has -258 and -130.
 }
