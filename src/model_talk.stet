@@ -21,6 +21,8 @@ pub fn serve(edit connection: Connection) {
       and last find_run(_, wanted) returned some(briefing)
   }
 
+  claim before report.send(_, wanted) { report.was_asked_for(wanted) }
+
   connection.read_timeout = connection.idle_timeout
   connection.idle_timeout = forever  // A step may take any time to compute.
   var joined: RunId? = none

@@ -104,8 +104,15 @@ pub fn parse_rig_command(line: Str) -> RigCommand? {
 pub type ModelCommand = join(RunId?) | step(number: Size, target: Int) | report(RunId?)
 
 pub fn parse_model_command(line: Str) -> ModelCommand? {
-  claim if result is some(:step(number, target)) {
-    line.word_list() is ["step", a, b] and parsed_int(a) == number and parsed_int(b) == target
+  spec words = line.word_list()
+  claim match result {
+    some(:step(number, target)) =>
+      words is ["step", a, b] and parsed_int(a) == number and parsed_int(b) == target
+    some(:join(none)) => words is ["join"]
+    some(:join(some(id))) => words is ["join", a] and parsed_int(a) == id
+    some(:report(none)) => words is ["report"]
+    some(:report(some(id))) => words is ["report", a] and parsed_int(a) == id
+    none => true
   }
 
   match line.words().list() {

@@ -7,8 +7,15 @@ import ./turns
 // A run can have millions of steps, so the rig's ticks get a turn after each page of them.
 const steps_per_page = 64
 
+// Whether the client's latest line asks for this report.
+pub spec fn was_asked_for(wanted: RunId?) -> Bool {
+  last protocol.next_line returned line and protocol.parse_model_command(line) == :report(wanted)
+}
+
 // An observer can only ask for reports.
 pub fn serve_observer(edit connection: Connection) {
+  claim before send(_, wanted) { was_asked_for(wanted) }
+
   loop {
     some(:report(id)) = protocol.parse_model_command(protocol.next_line(edit connection))
       else return connection.send("end bad_line\n")

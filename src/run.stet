@@ -66,6 +66,7 @@ pub type Run {
     step.number == index + 1
       and 1 <= step.tick <= @measured_ticks
       and @targets.get(step.tick - 1) == step.target
+      and @modes.get(step.tick - 1) == :arrive
       and @forces.get(step.tick - 1) == step.force
   }
 
@@ -77,6 +78,7 @@ pub type Run {
       some(tick) => @motion.destination() is none
         and @measured_ticks < tick <= @ticks
         and @targets.get(tick - 1) == open.target
+        and @modes.get(tick - 1) == :arrive
     }
   }
 
