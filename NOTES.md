@@ -4,6 +4,7 @@
 - **Who allows the number of guessed ticks?** The rig does, when it declares its travel and speed, since it's the one that a bad guess can damage. The ticks spent slowing down count toward that number.
 - **What if the model asks for a target outside the travel?** The step is refused, and the model may send another target under the same number. Clipping it would return a force that was measured somewhere else.
 - **What if a target can't be reached in time at the declared speed?** The step takes more ticks, which the model can see from the tick that comes with each force. A damper's force depends on its speed, so the institute may prefer a refusal.
+- **Should the rig catch up after a short hold?** It doesn't, since that would drive the damper well above the model's speed. So with `step=10 guess=2`, a step that's 5 ticks late arrives 3 ticks behind schedule.
 - **Does the rig have a limit on acceleration?** SPEC.md names none, so none is declared. Changes of speed are spread over part of a step.
 - **May the rig turn back before it arrives?** It may. A damper's force depends on its speed, so the rig passes each target at the velocity of the model's curve. If a guess has stopped near the target or beyond it, the rig backs up for a run at it. A model that jumps and then stands still is overshot, inside the travel.
 - **Must a report outlive the relay?** It's taken not to. Nothing is saved, but the model gets each step's figures with its force.
@@ -19,7 +20,7 @@
 7. A step that's accepted is reached, if the rig keeps ticking.
 
 ## Other rules
-- A step that comes up to half a step late still arrives on schedule. A later one takes as many ticks to blend back as were guessed, and the lost time isn't made up.
+- Up to half a step of guessed ticks count toward the step, so it still arrives on schedule. After a longer guess, it takes as many ticks to blend back as were guessed. That lost time isn't made up, and nor is any that's spent holding.
 - A guess follows its parabola for one step at most, and then a straight line. However sharp the parabola, it takes at least a step to turn round from the top speed. Near an end of the travel it slows early.
 - With `guess=0` there's no time to slow down, so the rig stops dead when the model is late.
 - The rig holds until the first step, which is never late.

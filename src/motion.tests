@@ -55,6 +55,13 @@ test "a short delay costs no time, and a right guess leaves no mark" {
   expect motion.go_to(2560) == [2250, 2560]
 }
 
+test "ticks that were spent holding aren't made up" {
+  guess_ticks = each(0, 1, 2)
+  var motion = on_a_parabola(guess_ticks)
+  _ = motion.ticks(2)
+  expect motion.go_to(2560).size == 4 - guess_ticks
+}
+
 test "with no guessing allowed, the rig holds at the last target" {
   var motion = on_a_parabola(0)
   expect motion.ticks(2) == [(:hold, 1440), (:hold, 1440)]
