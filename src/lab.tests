@@ -14,10 +14,12 @@ fn Lab.start_with_force(edit self, force: Force) -> RunId {
 
 test "a step's force comes from its own run, whatever has started since" {
   var lab = new()
-  for force in [10, 20] { lab.end(lab.start_with_force(force)) }
-  expect lab.start_with_force(30) == 3
-  for id in 1..=3 { expect lab.step(id, 1)?.force == 10 * id }
-  for id in [0, 4] { expect lab.step(id, 1) is none }
+  first = lab.start_with_force(10)
+  lab.end(first)
+  lab.end(lab.start_with_force(20))
+  expect lab.start_with_force(30) == first + 2
+  for index, force in [10, 20, 30] { expect lab.step(first + index, 1)?.force == force }
+  for id in [first - 1, first + 3] { expect lab.step(id, 1) is none }
 }
 
 test "an earlier run's rig can't tick, measure or end the live one" {

@@ -31,9 +31,16 @@ fn login(connection: Str, name: Str) {
 
 const declaration = "start position=0 low=-5000 high=8000 speed=500000 rate=1000 step=4 guess=6\n"
 
-fn start_rig(run: Int = 1) {
+fn run_id_in(reply: Str) -> Int {
+  id = reply.trim_prefix("run ").trim().to_int() else panic("no run")
+  expect reply == "run {id}\n"
+  id
+}
+
+// Returns the run's ID.
+fn start_rig() -> ignorable Int {
   login("rig", "rig")
-  expect send("rig", declaration) == "run {run}\n"
+  run_id_in(send("rig", declaration))
 }
 
 fn join_model(connection: Str = "model") {
@@ -68,8 +75,10 @@ test "a token that's nearly right gets the same refusal as any other" {
   right = token_of("rig")
   wrong = each("{right}x", "{right[..right.size - 1]}", right.upper_ascii(), "rig", "rig:{right}")
   with_relay(() => {
+    run = start_rig()
+    close("rig")
     expect last_words("a", "login {wrong}\n{declaration}") == "end bad_token\n"
-    start_rig()
+    expect start_rig() == run + 1
   })
 }
 
@@ -101,20 +110,20 @@ test "a rig that loses count or talks nonsense ends its run" {
   (line, reason) =
     each(("tick 2", "wrong_tick"), ("force 1 0", "wrong_tick"), ("step 1 0", "bad_line"))
   with_relay(() => {
-    start_rig()
+    run = start_rig()
     expect last_words("rig", "{line}\n") == "end {reason}\n"
-    start_rig(run: 2)
+    expect start_rig() == run + 1
   })
 }
 
 test "a rig that hangs up or falls silent makes way for the next run" {
   with_relay(() => {
-    start_rig()
+    run = start_rig()
     close("rig")
-    start_rig(run: 2)
+    expect start_rig() == run + 1
     wait(61s)
     expect last_words("rig", "") == "end silent\n"
-    start_rig(run: 3)
+    expect start_rig() == run + 2
   })
 }
 
@@ -122,7 +131,8 @@ test "of rigs that start at once, only one gets a run" {
   with_relay(() => {
     for i in 0..3 { login("rig-{i}", "rig") }
     replies = simulate(only: [], () => tasks.map_index(3, i => send("rig-{i}", declaration)))
-    expect replies.sorted() == ["end rig_busy\n", "end rig_busy\n", "run 1\n"]
+    run = run_id_in(replies.sorted()[2])
+    expect replies.sorted() == ["end rig_busy\n", "end rig_busy\n", "run {run}\n"]
   })
 }
 
@@ -131,8 +141,8 @@ test "a model that dials in first waits for the rig" {
     login("model", "model")
     expect send("model", "join\n") == ""
     wait(2m)
-    start_rig()
-    expect receive("model") == "run 1 next=1 position=0 low=-5000 high=8000 step=4 guess=6\n"
+    run = start_rig()
+    expect receive("model") == "run {run} next=1 position=0 low=-5000 high=8000 step=4 guess=6\n"
   })
 }
 
@@ -249,16 +259,16 @@ test "a model that was away when the run ended still gets its last force" {
 test "a model that dials in after its run has ended can name it, and get its force" {
   has_next_run = each(false, true)
   with_relay(() => {
-    start_rig()
+    run = start_rig()
     join_model()
     _ = send("model", "step 1 160\n")
     close("model")
     play_ticks(1, 4)
     close("rig")
-    if has_next_run { start_rig(run: 2) }
+    if has_next_run { expect start_rig() == run + 1 }
     login("model", "model")
-    expect send("model", "join 1\n")
-      == "run 1 next=2 position=160 low=-5000 high=8000 step=4 guess=6\n"
+    expect send("model", "join {run}\n")
+      == "run {run} next=2 position=160 low=-5000 high=8000 step=4 guess=6\n"
     expect send("model", "step 1 160\nstep 2 0\n") == "{first_force}error run_ended\n"
     if has_next_run { expect play_ticks(1, 1) == "target 1 0 hold\n" }
   })
@@ -266,11 +276,11 @@ test "a model that dials in after its run has ended can name it, and get its for
 
 test "a model that names an unknown run stays in the one that it had joined" {
   with_relay(() => {
-    start_rig()
+    run = start_rig()
     login("model", "model")
-    expect send("model", "join 2\nstep 1 160\n") == "error no_such_run\nerror not_joined\n"
-    expect send("model", "join 1\n").starts_with("run 1 next=1 ")
-    expect send("model", "join 2\nstep 1 160\n") == "error no_such_run\n"
+    expect send("model", "join {run + 1}\nstep 1 160\n") == "error no_such_run\nerror not_joined\n"
+    expect send("model", "join {run}\n").starts_with("run {run} next=1 ")
+    expect send("model", "join {run + 1}\nstep 1 160\n") == "error no_such_run\n"
     play_ticks(1, 4)
     expect receive("model") == first_force
   })
@@ -278,15 +288,15 @@ test "a model that names an unknown run stays in the one that it had joined" {
 
 test "the model is told when the rig is lost, and its steps don't reach the next run" {
   with_relay(() => {
-    start_rig()
+    run = start_rig()
     join_model()
     _ = send("model", "step 1 160\n")
     close("rig")
     expect receive("model") == "error run_ended\n"
-    start_rig(run: 2)
+    expect start_rig() == run + 1
     expect send("model", "step 1 160\n") == "error run_ended\n"
     expect play_ticks(1, 1) == "target 1 0 hold\n"
-    expect send("model", "join\n").starts_with("run 2 next=1 ")
+    expect send("model", "join\n").starts_with("run {run + 1} next=1 ")
   })
 }
 
@@ -304,7 +314,7 @@ test "a shutdown tells the rig and a waiting model" {
 
 test "the report lists just the guessed steps, even one that the rig never reached" {
   with_relay(() => {
-    start_rig()
+    run = start_rig()
     join_model()
     _ = send("model", "step 1 160\n")
     play_ticks(1, 5)
@@ -319,14 +329,14 @@ test "the report lists just the guessed steps, even one that the rig never reach
     report = """
       guess 2 target=640 guessed=1 held=0 error=-160 gap=-415
       guess 4 target=2500 guessed=6 held=3 error=60 gap=200
-      report 1 steps=4 guesses=2 worst_error=160
+      report {run} steps=4 guesses=2 worst_error=160
 
       """
     expect send("model", "report\n") == report
-    start_rig(run: 2)
+    expect start_rig() == run + 1
     login("ann", "ann")
     expect send("ann", "report\n") == report
-    expect send("ann", "report 2\n") == "report 2 steps=0 guesses=0 worst_error=0\n"
+    expect send("ann", "report {run + 1}\n") == "report {run + 1} steps=0 guesses=0 worst_error=0\n"
   })
 }
 
@@ -359,20 +369,20 @@ fn play_jolted_run(step_count: Int, jolt: Int) -> Text {
 test "a report of several pages has every guess, and the worst error on any page" {
   (step_count, jolt) = each((63, 2), (64, 2), (65, 62), (128, 64), (130, 2), (130, 128))
   with_relay(() => {
-    start_rig()
+    run = start_rig()
     join_model()
     lines = play_jolted_run(step_count, jolt)
     login("ann", "ann")
     expect send("ann", "report\n")
-      == "{lines}report 1 steps={step_count} guesses={step_count / 2} worst_error=300\n"
+      == "{lines}report {run} steps={step_count} guesses={step_count / 2} worst_error=300\n"
   })
 }
 
 test "a plain report moves on to the live run once that has a step" {
   with_relay(() => {
     login("ann", "ann")
-    for run in 1..=2 {
-      start_rig(run)
+    for _ in 0..2 {
+      run = start_rig()
       join_model("model-{run}")
       _ = send("model-{run}", "step 1 160\n")
       expect send("ann", "report\n") == "report {run} steps=1 guesses=0 worst_error=0\n"
@@ -385,19 +395,24 @@ test "the last 16 runs that had steps can be reported on" {
   with_relay(() => {
     login("model", "model")
     expect send("model", "report\n") == "error no_such_run\n"
-    for run in 1..=19 {
-      start_rig(run)
-      if run <= 17 { _ = send("model", "join\nstep 1 0\n") }
+    var runs = List<Int>()
+    for index in 0..19 {
+      runs.push(start_rig())
+      expect runs[index] == runs[0] + index
+      if index < 17 { _ = send("model", "join\nstep 1 0\n") }
       close("rig")
       _ = receive("model")
     }
 
-    for run in [1, 18] {
+    for run in [runs[0], runs[17]] {
       expect send("model", "report {run}\n") == "error no_such_run\n"
     }
 
-    expect send("model", "report 2\n") == "report 2 steps=1 guesses=0 worst_error=0\n"
-    expect send("model", "report\n") == "report 17 steps=1 guesses=0 worst_error=0\n"
+    for run in runs[1..17] {
+      expect send("model", "report {run}\n") == "report {run} steps=1 guesses=0 worst_error=0\n"
+    }
+
+    expect send("model", "report\n") == "report {runs[16]} steps=1 guesses=0 worst_error=0\n"
   })
 }
 

@@ -28,13 +28,13 @@ pub fn sign_in(socket: net.Conn, name: Str) -> Connection {
 }
 
 // Its force is the tick's number.
-pub type Rig { connection: Connection, pub readonly ticks: Int = 0 }
+pub type Rig { connection: Connection, pub readonly run: Int, pub readonly ticks: Int = 0 }
 
 pub fn Rig.start(socket: net.Conn) -> Rig {
   var connection = sign_in(socket, "rig")
   line = "start position=0 low=-100 high=100 speed=1000 rate=1 step=1 guess=2"
-  if not ask(edit connection, line).starts_with("run ") { panic("no run") }
-  Rig { connection }
+  run = ask(edit connection, line).strip_prefix("run ")?.to_int() else panic("no run")
+  Rig { connection, run }
 }
 
 // Returns the tick's mode.

@@ -49,7 +49,10 @@ fn play(port: net.Port) {
   // A model that dials in again gets the forces that it had before.
   new_socket = net.connect("127.0.0.1", port)
   model = sign_in(new_socket, "model")
-  if not ask(edit model, "join").starts_with("run 1 next={count + 1} ") { panic("can't rejoin") }
+  if not ask(edit model, "join").starts_with("run {rig.run} next={count + 1} ") {
+    panic("can't rejoin")
+  }
+
   for step in [1, count] {
     if ask(edit model, "step {step} {step % 2}") != forces[step - 1] {
       panic("a repeated step didn't get its force")
@@ -62,9 +65,8 @@ fn play(port: net.Port) {
     if not read_line(edit model).starts_with("guess {step} ") { panic("the report lacks a step") }
   }
 
-  if read_line(edit model) != "report 1 steps={count} guesses={count - 1} worst_error=4" {
-    panic("the report has the wrong totals")
-  }
+  totals = "report {rig.run} steps={count} guesses={count - 1} worst_error=4"
+  if read_line(edit model) != totals { panic("the report has the wrong totals") }
 }
 
 fn main() {

@@ -45,7 +45,7 @@ fn play(port: net.Port) {
 
   // Any command is long work if many are sent at once.
   take_late_steps(edit rig, edit model, 1, 1)
-  for command in ["join", "join 1", "step 1 0", "step 9 0", "report", "report 9"] {
+  for command in ["join", "join {rig.run}", "step 1 0", "step 9 0", "report", "report 0"] {
     expect_turns(edit rig, edit model, command, parts)
     if command.starts_with("report") { expect_turns(edit rig, edit observer, command, parts) }
   }
