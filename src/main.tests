@@ -1,6 +1,6 @@
 // These tests run the real main on a simulated network and clock.
 import tasks
-import server/scenarios { checkpoint, close, send_sigterm, wait, write_bytes }
+import server/scenarios { checkpoint, close, kill, send_sigterm, start, wait, write_bytes }
 
 with scenarios
 
@@ -38,9 +38,9 @@ fn run_id_in(reply: Str) -> Int {
 }
 
 // Returns the run's ID.
-fn start_rig() -> ignorable Int {
+fn start_rig(line: Str = declaration) -> ignorable Int {
   login("rig", "rig")
-  run_id_in(send("rig", declaration))
+  run_id_in(send("rig", line))
 }
 
 fn join_model(connection: Str = "model") {
@@ -297,6 +297,27 @@ test "the model is told when the rig is lost, and its steps don't reach the next
     expect send("model", "step 1 160\n") == "error run_ended\n"
     expect play_ticks(1, 1) == "target 1 0 hold\n"
     expect send("model", "join\n").starts_with("run {run + 1} next=1 ")
+  })
+}
+
+test "after a restart, a model from before it can't move the new rig" {
+  line = "start position=0 low=-5000 high=5000 speed=500000 rate=1000 step=1 guess=0\n"
+  with_relay(() => {
+    earlier = start_rig(line)
+    join_model()
+    expect send("model", "step 1 400\n") == ""
+    kill()
+    for name in ["rig", "model"] { close(name) }
+    start([])
+
+    live = start_rig(line)
+    login("model", "model")
+    expect send("model", "join {earlier}\n") == "error no_such_run\n"
+    expect send("model", "report {earlier}\n") == "error no_such_run\n"
+    expect send("model", "step 1 400\n") == "error not_joined\n"
+    expect play_ticks(1, 1) == "target 1 0 hold\n"
+    expect send("model", "join\n")
+      == "run {live} next=1 position=0 low=-5000 high=5000 step=1 guess=0\n"
   })
 }
 
