@@ -321,6 +321,32 @@ test "after a restart, a model from before it can't move the new rig" {
   })
 }
 
+type Stop = kill | power_loss | shutdown
+type FewRuns = Int where 1 <= it <= 4
+type Starts = List<(FewRuns, Stop)> where 2 <= it.size <= 5
+
+test "no ID is given twice, however the relay stops and whatever the date" (starts: Starts) {
+  with_relay(() => {
+    first_start = Clock.now()
+    var given = Set<Int>()
+    for (run_count, stop) in starts {
+      for _ in 0..run_count {
+        expect given.add(start_rig())
+        close("rig")
+      }
+
+      match stop {
+        :kill => kill()
+        :power_loss => scenarios.power_loss()
+        :shutdown => send_sigterm()
+      }
+
+      scenarios.move_clock(first_start - Clock.now())  // as on a machine with no clock battery
+      start([])
+    }
+  })
+}
+
 test "a shutdown tells the rig and a waiting model" {
   with_relay(() => {
     start_rig()

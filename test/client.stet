@@ -45,8 +45,14 @@ pub fn Rig.tick(edit self) -> Text {
   mode
 }
 
-// Runs a new relay for as long as `play` takes, and checks that it then stops cleanly.
-pub fn with_relay<E>(extra_settings: [exec.EnvVar], play: fn(net.Port) fails E) {
+// Unlike hanging up, this returns only once the relay has ended the run.
+pub fn Rig.end_run(edit self) {
+  if ask(edit @connection, "goodbye") != "end bad_line" { panic("the line wasn't refused") }
+  _ = read_line(edit @connection) catch :closed { return }
+  panic("the relay didn't hang up")
+}
+
+pub fn start_relay(extra_settings: [exec.EnvVar]) -> (exec.Child, net.Port) {
   program = Env.get("PROGRAM") else panic("PROGRAM isn't set")
   port = settings.port("PORT") else panic("PORT isn't set")
   command = exec.any_program(program, ["--listen", "127.0.0.1:{port}"])
@@ -58,6 +64,12 @@ pub fn with_relay<E>(extra_settings: [exec.EnvVar], play: fn(net.Port) fails E) 
   start = exec.Start { output: :pipe, error: :inherit, settings: extra_settings + [tokens] }
   :started(relay) = exec.start(command, start) else panic("the relay didn't start")
   if Exec.stream(relay, :output)?.next() is none { panic("the relay didn't start") }
+  (relay, port)
+}
+
+// Runs a new relay for as long as `play` takes, and checks that it then stops cleanly.
+pub fn with_relay<E>(extra_settings: [exec.EnvVar], play: fn(net.Port) fails E) {
+  (relay, port) = start_relay(extra_settings)
   play(port)
   if exec.stop(relay, :term, 10s) is not :exited(0) { panic("the relay didn't stop cleanly") }
 }
