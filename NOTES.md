@@ -8,7 +8,6 @@
 - **Does the rig have a limit on acceleration?** SPEC.md names none, so none is declared. Changes of speed are spread over part of a step.
 - **May the rig turn back before it arrives?** It may. A damper's force depends on its speed, so the rig passes each target at the velocity of the model's curve. If a guess has stopped near the target or beyond it, the rig backs up for a run at it. A model that jumps and then stands still is overshot, inside the travel.
 - **Should a guess have a limit on distance?** It has none but the travel and the speed. With `step=10`, after one step of 1 mm from rest, the rig holds at 2.4 mm with `guess=10`, and at 19 mm with `guess=100`. A model can't say that it has finished, so this happens after its last step too, and isn't reported.
-- **Should run IDs differ across restarts?** They start again from 1, so after a restart `join 1` and `report 1` may mean another run. A model that then repeats its step 1 moves the new rig.
 - **Must a report outlive the relay?** It's taken not to. Nothing is saved, but the model gets each step's figures with its force.
 - **Should old reports make way for a live run?** They don't. Once past runs have filled the memory, each new run gets fewer steps, or none until the relay is restarted. In 16 MB, the first run to fill it got 56,000 steps and the twelfth got 19. The other choice is to lose reports that nobody may have read.
 
@@ -20,6 +19,7 @@
 5. Guessing stops after the allowed number of ticks, and the rig then stands still until the model answers.
 6. The report names every step that was guessed, and no other, and says how far off each guess was.
 7. A step that's accepted is reached, if the rig keeps ticking.
+8. A step from a model that joined an earlier run never moves the rig, even across a restart.
 
 ## Other rules
 - Up to half a step of guessed ticks count toward the step, so it still arrives on schedule. After a longer guess, it takes as many ticks to blend back as were guessed. That lost time isn't made up, and nor is any that's spent holding.

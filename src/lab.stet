@@ -2,6 +2,7 @@
 // slow, and so a panic here would end the whole relay.
 must only panic explicitly
 
+import clock
 import tasks
 import server/config
 import ./actuator { Actuator, Position }
@@ -13,6 +14,9 @@ pub const changed = tasks.Notify.new()
 
 const max_past_runs = 16
 const bytes_per_step = 64
+
+// This leaves room for 10^14 runs before an ID has more than 15 digits.
+const max_first_id = 900_000_000_000_000
 
 pub shared port Shared = Lab {
   start,
@@ -39,7 +43,7 @@ data PastRun { id: RunId, run: Run }
 
 pub type Lab {
   live: Run? = none,         // the run of the rig that's connected
-  latest_id: RunId = 0,      // which is the live run's, if there is one
+  latest_id: RunId,          // which is the live run's, if there is one
   past: List<PastRun> = [],  // oldest first
 }
   // No two runs have the same ID.
@@ -73,17 +77,23 @@ spec fn Lab.run_with(self, id: RunId) -> Run? {
   if id == @latest_id { @live } else { none }
 }
 
-pub fn new() -> Lab { Lab {} }
+// Nothing is saved, so the IDs begin at random to keep clear of those from before a restart.
+pub fn new() -> Lab {
+  // The first 10^14 IDs are positive, and have at most 15 digits.
+  claim result.latest_id >= 0 and result.latest_id + 100_000_000_000_000 <= 999_999_999_999_999
+
+  Lab { latest_id: clock.random_id(max_first_id) }
+}
 
 pub fn Lab.start(edit self, actuator: Actuator, pace: Pace) -> RunId fails LabRefusal {
   // A second rig can't take over from the first.
   claim if old @live is not none { fails and identical(self, old self) }
 
-  // Otherwise the rig gets a new run, under a new ID, with just what it declared.
+  // Otherwise the rig gets a new run, under the next ID, with just what it declared.
   claim if old @live is none {
     succeeds
       and result == @latest_id
-      and result > old @latest_id
+      and result == old @latest_id + 1
       and @live is some(run)
       and run.motion.actuator == actuator
       and run.motion.pace == pace
