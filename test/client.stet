@@ -28,12 +28,18 @@ pub fn sign_in(socket: net.Conn, name: Str) -> Connection {
 }
 
 // Its force is the tick's number.
-pub type Rig { connection: Connection, pub readonly run: Int, pub readonly ticks: Int = 0 }
+pub type Rig {
+  connection: Connection,
+  pub readonly run: Int,
+  pub readonly ticks: Int = 0,
+  pub readonly position: Int = 0,
+}
 
-pub fn Rig.start(socket: net.Conn) -> Rig {
+const usual_declaration = "start position=0 low=-100 high=100 speed=1000 rate=1 step=1 guess=2"
+
+pub fn Rig.start(socket: net.Conn, declaration: Str = usual_declaration) -> Rig {
   var connection = sign_in(socket, "rig")
-  line = "start position=0 low=-100 high=100 speed=1000 rate=1 step=1 guess=2"
-  run = ask(edit connection, line).strip_prefix("run ")?.to_int() else panic("no run")
+  run = ask(edit connection, declaration).strip_prefix("run ")?.to_int() else panic("no run")
   Rig { connection, run }
 }
 
@@ -41,7 +47,8 @@ pub fn Rig.start(socket: net.Conn) -> Rig {
 pub fn Rig.tick(edit self) -> Text {
   @ticks += 1
   reply = ask(edit @connection, "tick {@ticks}\nforce {@ticks} {@ticks}")
-  ["target", _, _, mode] = reply.words().list() else panic("no target")
+  ["target", _, position, mode] = reply.words().list() else panic("no target")
+  @position = position.to_int() else panic("no target")
   mode
 }
 

@@ -1,0 +1,62 @@
+// Plays more runs than the built relay has memory for, which a simulation can't do. Those that have
+// ended must make way for the live one.
+import exec
+import net
+import server/listener { Connection }
+import ./client { Rig, ask, read_line, sign_in }
+
+const declaration = "start position=0 low=-5000 high=5000 speed=500000 rate=1000 step=1 guess=0"
+
+// Returns the step's force line, or none if it didn't fit. Checks each of the rig's targets.
+fn take_step(edit rig: Rig, edit model: Connection, step: Int) -> Text? {
+  model.send("step {step} {step % 2}\n")
+  while not client.has_input(edit model) {
+    mode = rig.tick()
+    if mode == "arrive" and rig.position == step % 2 { break }
+    if mode != "hold" or rig.position != (step - 1) % 2 { panic("the wrong target") }
+  }
+
+  reply = read_line(edit model)
+  if reply == "error out_of_memory" { return none }
+  if not reply.starts_with("force {step} {rig.ticks} ") { panic("the wrong force") }
+  reply
+}
+
+// A run that's kept has to be whole.
+fn is_kept(edit model: Connection, run: Int, step_count: Int) -> Bool {
+  reply = ask(edit model, "report {run}")
+  if reply == "error no_such_run" { return false }
+  if reply != "report {run} steps={step_count} guesses=0 worst_error=0" { panic("a bad report") }
+  true
+}
+
+fn play_twelve_runs(port: net.Port, edit model: Connection) {
+  step_count = 20_000
+  var runs = List<Int>()
+  for _ in 0..12 {
+    socket = net.connect("127.0.0.1", port)
+    var rig = Rig.start(socket, declaration)
+    _ = ask(edit model, "join")
+    for step in 1..=step_count {
+      if take_step(edit rig, edit model, step) is none { panic("a run was cut short") }
+    }
+
+    rig.end_run()
+    runs.push(rig.run)
+  }
+
+  kept = runs.map(run => is_kept(edit model, run, step_count))
+  if kept is not [false, .., true, true] or not kept.is_sorted() {
+    panic("the wrong runs are kept")
+  }
+}
+
+fn with_small_relay<E>(play: fn(net.Port, edit Connection) fails E) {
+  client.with_relay([exec.EnvVar { name: "STET_MEMORY", value: "16M" }], port => {
+    socket = net.connect("127.0.0.1", port)
+    var model = sign_in(socket, "model")
+    play(port, edit model)
+  })
+}
+
+fn main() { with_small_relay(play_twelve_runs) }
