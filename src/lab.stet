@@ -212,7 +212,8 @@ pub fn Lab.request(edit self, id: RunId, number: Size, target: Int) fails LabRef
 
   // A repeated step is accepted for as long as its run is kept, however short memory is. Nothing
   // but a lack of memory refuses the live run's next step, if it's inside the travel. Any other
-  // step is refused, so one that was meant for an earlier run never moves the rig.
+  // step is refused and changes nothing, so one that was meant for an earlier run never moves the
+  // rig.
   claim if (old self).run_with(id) is some(run) and run.target_of(number) == target {
     succeeds and identical(self, old self)
   } else if id == old @latest_id
@@ -229,11 +230,20 @@ pub fn Lab.request(edit self, id: RunId, number: Size, target: Int) fails LabRef
       fails :out_of_memory
     }
   } else {
-    fails
+    fails and not (fails :out_of_memory) and identical(self, old self)
   }
 
-  claim if fails { identical(self, old self) }
-  claim if fails :out_of_memory { config.has_memory_for_growth returned false }
+  // A step is never refused for memory while an ended run is kept.
+  claim if fails :out_of_memory {
+    last config.has_memory_for_growth returned false
+      and @past.is_empty()
+      and identical(@live, old @live)
+  }
+
+  // Runs are forgotten whole and oldest first, and just one for each time that memory was short.
+  claim identical(@past[..], (old @past).last_items(@past.size))
+  claim old @past.size - @past.size
+    <= config.has_memory_for_growth.calls.count(call => call.result == false)
 
   if @run(id)?.target_of(number) == target { return }
   edit run = @live_run(id) else fail LabRefusal.run_ended

@@ -51,6 +51,65 @@ fn play_twelve_runs(port: net.Port, edit model: Connection) {
   }
 }
 
+data FullRun { id: Int, step_count: Int }
+
+// `next` is the step that the run is waiting for.
+fn send_steps_that_need_no_memory(edit model: Connection, next: Int, first_force: Str) {
+  for (line, reply) in [
+    ("step {next} 5001", "error outside_travel"),
+    ("step {next + 1} 0", "error wrong_step"),
+    ("step 1 0", "error changed_target"),
+    ("step 1 1", first_force),
+  ] {
+    if ask(edit model, line) != reply { panic("a bad or repeated step got the wrong reply") }
+  }
+}
+
+// Plays a run until it's out of memory.
+fn fill(port: net.Port, edit model: Connection, earlier: [FullRun]) -> FullRun {
+  socket = net.connect("127.0.0.1", port)
+  var rig = Rig.start(socket, declaration)
+  _ = ask(edit model, "join")
+  first_force = take_step(edit rig, edit model, 1) else panic("no step fits")
+  var next = 2
+
+  // Any of these steps may be the one that needs the previous run's memory.
+  while earlier.last() is some(run) and is_kept(edit model, run.id, run.step_count) {
+    send_steps_that_need_no_memory(edit model, next, first_force)
+    if not is_kept(edit model, run.id, run.step_count) { panic("they cost a report") }
+    if take_step(edit rig, edit model, next) is none { panic("a report stopped the live run") }
+    next += 1
+  }
+
+  if earlier.last() is some(run) and next < run.step_count / 10 {
+    panic("a run was forgotten with memory to spare")
+  }
+
+  while take_step(edit rig, edit model, next) is not none { next += 1 }
+  for run in earlier {
+    if is_kept(edit model, run.id, run.step_count) { panic("a report stopped the live run") }
+    if ask(edit model, "join {run.id}") != "error no_such_run" {
+      panic("it joined a forgotten run")
+    }
+  }
+
+  // The refusal left the live run as it was.
+  send_steps_that_need_no_memory(edit model, next, first_force)
+  if rig.tick() != "hold" { panic("the rig didn't hold") }
+  if not is_kept(edit model, rig.run, next - 1) { panic("the live run has no report") }
+  rig.end_run()
+  FullRun { id: rig.run, step_count: next - 1 }
+}
+
+fn fill_three_times(port: net.Port, edit model: Connection) {
+  var runs = List<FullRun>()
+  for _ in 0..3 { runs.push(fill(port, edit model, runs)) }
+  for run in runs {
+    Log.line("run {run.id} got {run.step_count} steps")
+    if 10 * run.step_count < 9 * runs[0].step_count { panic("a later run got too few steps") }
+  }
+}
+
 fn with_small_relay<E>(play: fn(net.Port, edit Connection) fails E) {
   client.with_relay([exec.EnvVar { name: "STET_MEMORY", value: "16M" }], port => {
     socket = net.connect("127.0.0.1", port)
@@ -59,4 +118,7 @@ fn with_small_relay<E>(play: fn(net.Port, edit Connection) fails E) {
   })
 }
 
-fn main() { with_small_relay(play_twelve_runs) }
+fn main() {
+  with_small_relay(fill_three_times)
+  with_small_relay(play_twelve_runs)
+}
