@@ -9,7 +9,6 @@
 - **May the rig turn back before it arrives?** It may. A damper's force depends on its speed, so the rig passes each target at the velocity of the model's curve. If a guess has stopped near the target or beyond it, the rig backs up for a run at it. A model that jumps and then stands still is overshot, inside the travel.
 - **Should a guess have a limit on distance?** It has none but the travel and the speed. With `step=10`, after one step of 1 mm from rest, the rig holds at 2.4 mm with `guess=10`, and at 19 mm with `guess=100`. A model can't say that it has finished, so this happens after its last step too, and isn't reported.
 - **Must a report outlive the relay?** It's taken not to. Nothing is saved, but the model gets each step's figures with its force.
-- **Should old reports make way for a live run?** They don't. Once past runs have filled the memory, each new run gets fewer steps, or none until the relay is restarted. In 16 MB, the first run to fill it got 56,000 steps and the twelfth got 19. The other choice is to lose reports that nobody may have read.
 
 ## Rules that must always hold
 1. The rig is never sent a target outside the travel that it declared.
@@ -20,6 +19,8 @@
 6. The report names every step that was guessed, and no other, and says how far off each guess was.
 7. A step that's accepted is reached, if the rig keeps ticking.
 8. A step from a model that joined an earlier run never moves the rig, even across a restart.
+9. A live step is never refused for memory while an ended run is kept.
+10. The live run loses no force and no line of its report, and its rig gets every tick's target, while old runs are forgotten.
 
 ## Other rules
 - Up to half a step of guessed ticks count toward the step, so it still arrives on schedule. After a longer guess, it takes as many ticks to blend back as were guessed. That lost time isn't made up, and nor is any that's spent holding.
@@ -29,5 +30,5 @@
 - If the rig is lost before a step is measured, the model gets `error run_ended` in place of the force. That step is still in the report if it was guessed. Guesses after the model's last step belong to no step, and aren't reported.
 - A rig or an observer that's silent for 60 seconds is dropped. A model may be silent for any time, but one that closes its sending side counts as gone.
 - Several connections may sign in as the model. The first target that's accepted for a step stands.
-- Reports, `join ID` and repeated steps cover the live run and the last 16 that had a step. A plain `report` is about the latest run that has a step.
-- The steps of all those runs share the relay's memory. When it's nearly full, new steps are refused and the rig slows to a hold.
+- Reports, `join ID` and repeated steps cover the live run and the last 16 that had a step, less any that were forgotten to make room. A plain `report` is about the latest of those that has a step.
+- The steps of all those runs share the relay's memory. When the live run has nearly filled it alone, new steps are refused and the rig slows to a hold.

@@ -64,11 +64,11 @@ pub type Lab {
       }
   }
 
-  // Only `end` ends a run, or forgets one.
+  // Only `end` ends a run, and only it and `request` forget one.
   claim every method except [end, live_run] {
-    identical(@past, old @past)
-      and (old @live is none or (@live is not none and @latest_id == old @latest_id))
+    old @live is none or (@live is not none and @latest_id == old @latest_id)
   }
+  claim every method except [end, request, live_run] { identical(@past, old @past) }
 
 // The run that was given this ID, if it's still kept. Claims use this to judge `Lab.run`, so it
 // mustn't call that.
@@ -246,15 +246,22 @@ pub fn Lab.request(edit self, id: RunId, number: Size, target: Int) fails LabRef
     <= config.has_memory_for_growth.calls.count(call => call.result == false)
 
   if @run(id)?.target_of(number) == target { return }
-  edit run = @live_run(id) else fail LabRefusal.run_ended
-
-  // A new step may make the list double in size.
-  if number > run.step_count()
-      and not config.has_memory_for_growth(2 * bytes_per_step * run.steps.size) {
-    fail LabRefusal.out_of_memory
+  if @live_run(id) is some(run) and run.can_add_step(number, target) {
+    // A new step may make the list double in size.
+    bytes = 2 * bytes_per_step * run.steps.size
+    make_room(edit @past, bytes)
   }
 
+  edit run = @live_run(id) else fail LabRefusal.run_ended
   run.request(number, target)
+}
+
+// Forgets the oldest runs until that many more bytes fit.
+fn make_room(edit past: List<PastRun>, bytes: Int) {
+  while not config.has_memory_for_growth(bytes) {
+    if past.is_empty() { fail LabRefusal.out_of_memory }
+    _ = past.remove(0)
+  }
 }
 
 pub fn Lab.step(self, id: RunId, number: Size) -> Step? {

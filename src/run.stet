@@ -235,6 +235,11 @@ pub fn Run.measure(edit self, tick: Size, force: Force) -> Bool {
   true
 }
 
+// Whether `request` would accept this as a new step.
+pub fn Run.can_add_step(self, number: Size, target: Int) -> Bool {
+  @open_step is none and number == @steps.size + 1 and @motion.actuator.limits.is_in_travel(target)
+}
+
 // Takes the model's target for a step. A model that lost its connection may send a step again,
 // which changes nothing.
 pub fn Run.request(edit self, number: Size, target: Int) {

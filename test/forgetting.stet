@@ -53,6 +53,13 @@ fn play_twelve_runs(port: net.Port, edit model: Connection) {
 
 data FullRun { id: Int, step_count: Int }
 
+// This is far quicker than a long run's report. It leaves the model in the live run.
+fn can_join(edit model: Connection, run: Int) -> Bool {
+  reply = ask(edit model, "join {run}")
+  _ = ask(edit model, "join")
+  reply != "error no_such_run"
+}
+
 // `next` is the step that the run is waiting for.
 fn send_steps_that_need_no_memory(edit model: Connection, next: Int, first_force: Str) {
   for (line, reply) in [
@@ -74,9 +81,9 @@ fn fill(port: net.Port, edit model: Connection, earlier: [FullRun]) -> FullRun {
   var next = 2
 
   // Any of these steps may be the one that needs the previous run's memory.
-  while earlier.last() is some(run) and is_kept(edit model, run.id, run.step_count) {
+  while earlier.last() is some(run) and can_join(edit model, run.id) {
     send_steps_that_need_no_memory(edit model, next, first_force)
-    if not is_kept(edit model, run.id, run.step_count) { panic("they cost a report") }
+    if not can_join(edit model, run.id) { panic("they cost a report") }
     if take_step(edit rig, edit model, next) is none { panic("a report stopped the live run") }
     next += 1
   }
@@ -88,9 +95,7 @@ fn fill(port: net.Port, edit model: Connection, earlier: [FullRun]) -> FullRun {
   while take_step(edit rig, edit model, next) is not none { next += 1 }
   for run in earlier {
     if is_kept(edit model, run.id, run.step_count) { panic("a report stopped the live run") }
-    if ask(edit model, "join {run.id}") != "error no_such_run" {
-      panic("it joined a forgotten run")
-    }
+    if can_join(edit model, run.id) { panic("it joined a forgotten run") }
   }
 
   // The refusal left the live run as it was.
