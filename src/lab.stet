@@ -247,8 +247,7 @@ pub fn Lab.request(edit self, id: RunId, number: Size, target: Int) fails LabRef
 
   if @run(id)?.target_of(number) == target { return }
   if @live_run(id) is some(run) and run.can_add_step(number, target) {
-    // A new step may make the list double in size.
-    bytes = 2 * bytes_per_step * run.steps.size
+    bytes = run.steps.bytes_to_push(bytes_per_step)
     make_room(edit @past, bytes)
   }
 

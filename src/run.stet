@@ -2,6 +2,7 @@
 // the force of the tick that reached its target.
 import ./actuator { Actuator, Position }
 import ./motion { Mode, Motion, Pace }
+import ./paged_list { PagedList }
 
 // In millinewtons. The relay only passes it on.
 pub type Force = Int
@@ -35,7 +36,7 @@ pub type Run {
   pub readonly motion: Motion,
   pub readonly ticks: Size = 0,           // how many targets the rig has been given
   pub readonly measured_ticks: Size = 0,  // how many of those it has reported a force for
-  pub readonly steps: List<Step> = [],
+  pub readonly steps: PagedList<Step> = PagedList(),
   pub readonly open_step: OpenStep? = none,
   pub readonly targets: ProofOnly<List<Int>> = proof_only([]),  // of every tick
   pub readonly modes: ProofOnly<List<Mode>> = proof_only([]),  // of every tick
@@ -62,7 +63,7 @@ pub type Run {
   claim every method { @continues(old self) }
 
   // Each step has one force, which was measured when the rig was commanded to that step's target.
-  claim every index, step in @steps {
+  claim every index, step in @steps.items {
     step.number == index + 1
       and 1 <= step.tick <= @measured_ticks
       and @targets.get(step.tick - 1) == step.target
@@ -118,13 +119,13 @@ pub type Run {
       and if @accepted(number) is some((target, delay)) { (old self).is_true_delay(delay, target) }
   }
 
-spec fn waiting_since(steps: [Step], open_step: OpenStep?) -> Size? {
+spec fn waiting_since(steps: PagedList<Step>, open_step: OpenStep?) -> Size? {
   if open_step is some(open) { open.arrival } else { steps.last()?.tick }
 }
 
 // A step's target and figures, from when it's accepted.
 pub spec fn Run.accepted(self, number: Int) -> (Position, Delay)? {
-  if @steps.get(number - 1) is some(step) { return (step.target, step.delay) }
+  if @steps.items.get(number - 1) is some(step) { return (step.target, step.delay) }
   if number == @steps.size + 1 and @open_step is some(open) {
     (open.target, open.delay)
   } else {
@@ -158,7 +159,7 @@ spec fn Run.is_true_delay(self, delay: Delay, target: Int) -> Bool {
 pub spec fn Run.continues(self, earlier: Run) -> Bool {
   @motion.actuator.limits == earlier.motion.actuator.limits
     and @motion.pace == earlier.motion.pace
-    and every index, step in earlier.steps { @steps.get(index) == step }
+    and every index, step in earlier.steps.items { @steps.items.get(index) == step }
     and @accepted(earlier.step_count()) == earlier.accepted(earlier.step_count())
     and @origin == earlier.origin
     and earlier.targets.is_prefix_of(@targets)
@@ -220,9 +221,9 @@ pub fn Run.measure(edit self, tick: Size, force: Force) -> Bool {
   claim if succeeds { @forces == old @forces + [force] }
   claim if succeeds and old @open_step is some(open) and open.arrival == tick {
     step = Step { number: old @steps.size + 1, target: open.target, tick, force, delay: open.delay }
-    result and @steps == old @steps + [step] and @open_step is none
+    result and @steps.items == old @steps.items + [step] and @open_step is none
   } else {
-    @steps == old @steps and @open_step == old @open_step
+    identical(@steps, old @steps) and @open_step == old @open_step
   }
 
   if tick != @measured_ticks + 1 or tick > @ticks { fail RigFault.wrong_tick }
@@ -244,7 +245,7 @@ pub fn Run.can_add_step(self, number: Size, target: Int) -> Bool {
 // which changes nothing.
 pub fn Run.request(edit self, number: Size, target: Int) {
   spec is_next = number == old @steps.size + 1 and old @open_step is none
-  claim @steps == old @steps and @motion.actuator == old @motion.actuator
+  claim identical(@steps, old @steps) and @motion.actuator == old @motion.actuator
   claim if is_next { succeeds == @motion.actuator.limits.is_in_travel(target) }
   claim if succeeds { @target_of(number) == target }
   claim if succeeds and is_next {
@@ -268,7 +269,7 @@ pub fn Run.request(edit self, number: Size, target: Int) {
 // Returns the step once it has its force.
 pub fn Run.step(self, number: Size) -> Step? {
   claim (result is not none) == (1 <= number <= @steps.size)
-  claim if result is some(step) { step.number == number and @steps.has(step) }
+  claim if result is some(step) { step.number == number and @steps.items.has(step) }
 
   @steps.get(number - 1)
 }

@@ -14,6 +14,10 @@ fn Run.play(edit self, count: Int) {
   }
 }
 
+fn Run.step_list(self) -> List<Step> {
+  List.filled_by(@steps.size, at => @steps.get(at) else panic("a step is missing"))
+}
+
 test "the rig holds until the first step, which isn't late" {
   var run = new_run()
   for number in 1..=9 { expect run.tick(number) == (0, :hold) }
@@ -30,7 +34,7 @@ test "a step gets the force of the tick that arrived, even if that's reported la
   expect run.step(1) is none
   expect run.measure(4, -7)
   expect not run.measure(5, 99)
-  expect run.steps == [Step { number: 1, target: 160, tick: 4, force: -7, delay: Delay {} }]
+  expect run.step_list() == [Step { number: 1, target: 160, tick: 4, force: -7, delay: Delay {} }]
 }
 
 test "a guess that happens to pass the target doesn't supply the force" {
@@ -133,8 +137,8 @@ test "the rules hold in any order of ticks, forces and steps" (
 
   // Each force is the number of its tick, so it says where the rig was.
   for tick in run.measured_ticks + 1..=run.ticks { _ = run.measure(tick, tick) }
-  expect run.steps.map(step => path[step.force]) == targets[3..]
-  expect run.steps.map(step => step.delay) == delays
+  expect run.step_list().map(step => path[step.force]) == targets[3..]
+  expect run.step_list().map(step => step.delay) == delays
   for index, delay in delays {
     expected: Guess? = if delay.guessed_ticks > 0 {
       Guess { target: targets[index + 3], delay }

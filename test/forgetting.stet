@@ -30,7 +30,7 @@ fn is_kept(edit model: Connection, run: Int, step_count: Int) -> Bool {
   true
 }
 
-fn play_twelve_runs(port: net.Port, edit model: Connection) {
+fn play_twelve_runs(port: net.Port, edit model: Connection, steps_that_fit: Int) {
   step_count = 20_000
   var runs = List<Int>()
   for _ in 0..12 {
@@ -48,6 +48,11 @@ fn play_twelve_runs(port: net.Port, edit model: Connection) {
   kept = runs.map(run => is_kept(edit model, run, step_count))
   if kept is not [false, .., true, true] or not kept.is_sorted() {
     panic("the wrong runs are kept")
+  }
+
+  // One more wouldn't have fitted, allowing 2% for pages that are partly empty.
+  if (kept.count(is_kept => is_kept) + 1) * step_count < steps_that_fit * 98 / 100 {
+    panic("a run was forgotten with memory to spare")
   }
 }
 
@@ -88,10 +93,6 @@ fn fill(port: net.Port, edit model: Connection, earlier: [FullRun]) -> FullRun {
     next += 1
   }
 
-  if earlier.last() is some(run) and next < run.step_count / 10 {
-    panic("a run was forgotten with memory to spare")
-  }
-
   while take_step(edit rig, edit model, next) is not none { next += 1 }
   for run in earlier {
     if is_kept(edit model, run.id, run.step_count) { panic("a report stopped the live run") }
@@ -106,13 +107,16 @@ fn fill(port: net.Port, edit model: Connection, earlier: [FullRun]) -> FullRun {
   FullRun { id: rig.run, step_count: next - 1 }
 }
 
-fn fill_three_times(port: net.Port, edit model: Connection) {
+// Returns how many steps fit in the relay.
+fn fill_three_times(port: net.Port, edit model: Connection) -> Int {
   var runs = List<FullRun>()
   for _ in 0..3 { runs.push(fill(port, edit model, runs)) }
   for run in runs {
     Log.line("run {run.id} got {run.step_count} steps")
     if 10 * run.step_count < 9 * runs[0].step_count { panic("a later run got too few steps") }
   }
+
+  runs[0].step_count
 }
 
 fn with_small_relay<E>(play: fn(net.Port, edit Connection) fails E) {
@@ -124,6 +128,7 @@ fn with_small_relay<E>(play: fn(net.Port, edit Connection) fails E) {
 }
 
 fn main() {
-  with_small_relay(fill_three_times)
-  with_small_relay(play_twelve_runs)
+  var steps_that_fit = 0
+  with_small_relay((port, model) => { steps_that_fit = fill_three_times(port, edit model) })
+  with_small_relay((port, model) => play_twelve_runs(port, edit model, steps_that_fit))
 }
