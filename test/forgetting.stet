@@ -109,8 +109,12 @@ fn fill(port: net.Port, edit model: Connection, earlier: [FullRun]) -> FullRun {
 
 // Returns how many steps fit in the relay.
 fn fill_three_times(port: net.Port, edit model: Connection) -> Int {
-  var runs = List<FullRun>()
-  for _ in 0..3 { runs.push(fill(port, edit model, runs)) }
+  var runs: List<FullRun> = [fill(port, edit model, [])]
+  socket = net.connect("127.0.0.1", port)
+  var first_model = sign_in(socket, "model")
+  _ = ask(edit first_model, "join {runs[0].id}")
+  for _ in 0..2 { runs.push(fill(port, edit model, runs)) }
+  if ask(edit first_model, "step 1 1") != "error run_ended" { panic("a forgotten run took a step") }
   for run in runs {
     Log.line("run {run.id} got {run.step_count} steps")
     if 10 * run.step_count < 9 * runs[0].step_count { panic("a later run got too few steps") }

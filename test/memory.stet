@@ -29,6 +29,27 @@ fn fill(edit rig: Rig, edit model: Connection) -> List<Text> {
   panic("no step was refused")
 }
 
+// The observer asks for more reports than its socket can take, so one is under way when the next
+// run needs the memory.
+fn cut_a_report_short(port: net.Port, edit model: Connection, run: Int, totals: Str) {
+  (rig_socket, observer_socket) = (net.connect("127.0.0.1", port), net.connect("127.0.0.1", port))
+  var rig = Rig.start(rig_socket), observer = sign_in(observer_socket, "ann")
+  observer.send("report {run}\n".repeat(10))
+  var previous = read_line(edit observer)
+  _ = ask(edit model, "join")
+  _ = fill(edit rig, edit model)
+
+  loop {
+    line = read_line(edit observer)
+    if line == "error no_such_run" { break }
+    if not line.starts_with("guess ") and line != totals { panic("a report has a wrong line") }
+    previous = line
+  }
+
+  if not previous.starts_with("guess ") { panic("no report was cut short") }
+  if read_line(edit observer) != "error no_such_run" { panic("a report went on after its error") }
+}
+
 fn play(port: net.Port) {
   (rig_socket, model_socket) = (net.connect("127.0.0.1", port), net.connect("127.0.0.1", port))
   var rig = Rig.start(rig_socket), model = sign_in(model_socket, "model")
@@ -67,6 +88,9 @@ fn play(port: net.Port) {
 
   totals = "report {rig.run} steps={count} guesses={count - 1} worst_error=4"
   if read_line(edit model) != totals { panic("the report has the wrong totals") }
+
+  rig.end_run()
+  cut_a_report_short(port, edit model, rig.run, totals)
 }
 
 fn main() {
