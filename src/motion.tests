@@ -166,6 +166,16 @@ fn expect_smooth(limits: Limits, pace: Pace, steps: [(Position, Size)]) {
   }
 }
 
+test "the tick after a slow has the bound for slowing" {
+  limits = Limits { low: -10_000_000, high: 10_000_000, max_per_tick: 1000 }
+  var motion = motion_at_zero(limits, 100, 4)
+  for target in [100_000, 200_000, 300_000] { _ = motion.go_to(target) }
+  expect motion.ticks(4)
+    == [(:extend, 301_000), (:extend, 302_000), (:slow, 302_750), (:slow, 303_000)]
+  expect motion.go_to(0)[..2] == [302_990, 302_958]
+  expect_smooth(limits, motion.pace, [(100_000, 0), (200_000, 0), (300_000, 4), (0, 0)])
+}
+
 type Reach = Int where 1 <= it <= 2000
 type TopSpeed = Int where 100 <= it <= 5000
 type AnyTicks = Int where 0 <= it <= 200
