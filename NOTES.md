@@ -1,15 +1,5 @@
 # Notes
 
-## Open questions
-- **Who allows the number of guessed ticks?** The rig does, when it declares its travel and speed, since it's the one that a bad guess can damage. The ticks spent slowing down count toward that number.
-- **What if the model asks for a target outside the travel?** The step is refused, and the model may send another target under the same number. Clipping it would return a force that was measured somewhere else.
-- **What if a target can't be reached in time at the declared speed?** The step takes more ticks, which the model can see from the tick that comes with each force. A damper's force depends on its speed, so the institute may prefer a refusal.
-- **Should the rig catch up after a short hold?** It doesn't, since that would drive the damper well above the model's speed. So with `step=10 guess=2`, a step that's 5 ticks late arrives 3 ticks behind schedule.
-- **Does the rig have a limit on acceleration?** SPEC.md names none, so none is declared. Changes of speed are spread over part of a step.
-- **May the rig turn back before it arrives?** It may. A damper's force depends on its speed, so the rig passes each target at the velocity of the model's curve. If a guess has stopped near the target or beyond it, the rig backs up for a run at it. A model that jumps and then stands still is overshot, inside the travel.
-- **Should a guess have a limit on distance?** It has none but the travel and the speed. With `step=10`, after one step of 1 mm from rest, the rig holds at 2.4 mm with `guess=10`, and at 19 mm with `guess=100`. A model can't say that it has finished, so this happens after its last step too, and isn't reported.
-- **Must a report outlive the relay?** It's taken not to. Nothing is saved, but the model gets each step's figures with its force.
-
 ## Rules that must always hold
 1. The rig is never sent a target outside the travel that it declared.
 2. The rig is never asked to move faster than the speed that it declared.
@@ -23,6 +13,13 @@
 10. The live run loses no force and no line of its report, and its rig gets every tick's target, while old runs are forgotten.
 
 ## Other rules
+- The rig allows the number of guessed ticks, when it declares its travel and speed. The ticks spent slowing down count toward that number.
+- A target outside the travel is refused, never clipped, and the model may send another under the same number.
+- A step that can't be reached in time at the declared speed takes more ticks, which the model can see from the tick that comes with each force.
+- The rig doesn't catch up after a hold, since that would drive the damper well above the model's speed. So with `step=10 guess=2`, a step that's 5 ticks late arrives 3 ticks behind schedule.
+- The rig declares no limit on acceleration. Changes of speed are spread over part of a step.
+- The rig may turn back before it arrives. A damper's force depends on its speed, so the rig passes each target at the velocity of the model's curve. If a guess has stopped near the target or beyond it, the rig backs up for a run at it. A model that jumps and then stands still is overshot, inside the travel.
+- A guess has no limit on distance but the travel and the speed. With `step=10`, after one step of 1 mm from rest, the rig holds at 2.4 mm with `guess=10`, and at 19 mm with `guess=100`. A model can't say that it has finished, so this happens after its last step too, and isn't reported.
 - Up to half a step of guessed ticks count toward the step, so it still arrives on schedule. After a longer guess, it takes as many ticks to blend back as were guessed. That lost time isn't made up, and nor is any that's spent holding.
 - A guess follows its parabola for one step at most, and then a straight line. However sharp the parabola, it takes at least a step to turn round from the top speed. Near an end of the travel it slows early.
 - With `guess=0` there's no time to slow down, so the rig stops dead when the model is late.
@@ -31,4 +28,6 @@
 - A rig or an observer that's silent for 60 seconds is dropped. A model may be silent for any time, but one that closes its sending side counts as gone.
 - Several connections may sign in as the model. The first target that's accepted for a step stands.
 - Reports, `join ID` and repeated steps cover the live run and the last 16 that had a step, less any that were forgotten to make room. A plain `report` is about the latest of those that has a step.
+- Nothing is saved, so no report outlives the relay. The model gets each step's figures with its force.
 - The steps of all those runs share the relay's memory. When the live run has nearly filled it alone, new steps are refused and the rig slows to a hold.
+- Memory comes back in blocks that short runs share, so one step may cost several runs of a few hundred steps each.
