@@ -1,0 +1,28 @@
+// A search by halves, over strides or ticks.
+
+pub type Candidate = Int where -1_000_000_000_000 <= it <= 1_000_000_000_000
+
+// The number nearest to `wanted` that's acceptable, on the way from there to `fallback`. If
+// `wanted` isn't acceptable, all those beyond the first that is should be too. `fallback` is never
+// tested.
+pub fn nearest(
+  wanted: Candidate,
+  fallback: Candidate,
+  is_acceptable: fn(Candidate) -> Bool,
+) -> Candidate {
+  claim min(wanted, fallback) <= result <= max(wanted, fallback)
+  claim result == fallback or is_acceptable(result)
+  claim if is_acceptable(wanted) { result == wanted }
+
+  if wanted == fallback or is_acceptable(wanted) { return wanted }
+  var refused = wanted, found = fallback
+  while (found - refused).abs() > 1 {
+    invariant wanted <= refused < found <= fallback or fallback <= found < refused <= wanted
+    invariant found == fallback or is_acceptable(found)
+
+    middle = (found + refused) / 2
+    if is_acceptable(middle) { found = middle } else { refused = middle }
+  }
+
+  found
+}
