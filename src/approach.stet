@@ -81,13 +81,14 @@ pub fn ticks_for_any_move(limits: Limits, limit: Speed) -> Ticks {
 pub type Approach {
   pub readonly target: Position,
   pub readonly ticks: Ticks,
+  pub readonly limit: Speed,
   stride: Stride,
-  change: Speed,
+  change: Speed,  // as much of the limit as it needs
 }
 
 // Plans the gentlest move that takes `wanted_ticks`, or else as few more as the limits allow.
 pub fn Approach.new(rig: Actuator, limit: Speed, pass: Pass, wanted_ticks: Ticks) -> Approach {
-  claim result.target == pass.target and result.ticks >= wanted_ticks
+  claim result.target == pass.target and result.limit == limit and result.ticks >= wanted_ticks
   claim result.ticks <= max(wanted_ticks, ticks_for_any_move(rig.limits, limit))
 
   most_ticks = max(wanted_ticks, ticks_for_any_move(rig.limits, limit))
@@ -112,7 +113,7 @@ pub fn Approach.new(rig: Actuator, limit: Speed, pass: Pass, wanted_ticks: Ticks
     gentler.is_possible() and gentler.stays_in_travel(rig.limits, pass.target)
   })
 
-  Approach { target: pass.target, ticks: course.ticks, stride: course.to, change }
+  Approach { target: pass.target, ticks: course.ticks, limit, stride: course.to, change }
 }
 
 // The nearest stride to this one, plus `offset`, that the rig has room to run up to and to stop
@@ -141,4 +142,33 @@ pub fn Approach.next_stride(self, rig: Actuator, ticks_left: Ticks) -> Int {
   leeway = i128(ticks_left - 1) * @change
   heading = i128(course.cruise()).clamp(@stride - leeway, @stride + leeway)
   Int(heading.clamp(rig.stride - @change, rig.stride + @change))
+}
+
+// Takes one tick of the way to a target whose plan has run out. The rig stops, and then goes slowly
+// enough to stop in one tick. No test has seen a plan miss, but with this, reaching a step doesn't
+// rest on the plan's arithmetic.
+pub fn creep(edit rig: Actuator, target: Position, limit: Speed) {
+  proved require rig.limits.max_change == limit and rig.limits.is_in_travel(target)
+  claim (rig.position == target and rig.stride.abs() <= limit)
+    or ticks_to_creep(rig, target, limit) < ticks_to_creep(old rig, target, limit)
+
+  top = if is_creeping(rig, target, limit) { min(limit, rig.limits.max_per_tick) } else { 0 }
+  rig.move_toward(rig.position + (target - rig.position).clamp(-top, top))
+}
+
+fn is_creeping(rig: Actuator, target: Position, limit: Speed) -> Bool {
+  if target > rig.position { 0 <= rig.stride <= limit } else { -limit <= rig.stride <= 0 }
+}
+
+pub spec fn ticks_to_creep(rig: Actuator, target: Position, limit: Speed) -> Int {
+  claim result >= 1
+
+  top = min(limit, rig.limits.max_per_tick)
+  if is_creeping(rig, target, limit) { return (target - rig.position).abs().ceil_div(top) + 1 }
+  rig.stride.abs().ceil_div(limit) + (rig.limits.high - rig.limits.low).ceil_div(top) + 1
+}
+
+pub spec fn max_ticks_to_creep(limits: Limits, limit: Speed) -> Int {
+  top = min(limit, limits.max_per_tick)
+  limits.max_per_tick.ceil_div(limit) + (limits.high - limits.low).ceil_div(top) + 1
 }

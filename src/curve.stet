@@ -1,6 +1,6 @@
 // The shape of the rig's motion. Time is in ticks, and distance is in nanometers. This code only
 // proposes positions, and the Actuator decides.
-import ./actuator { Limits, Position }
+import ./actuator { Limits, Position, Stride }
 
 // How many ticks a step takes when the model is on time.
 pub type StepTicks = Int where 1 <= it <= 1_000_000
@@ -40,6 +40,27 @@ pub fn Trend.acceleration(self, elapsed: Int, limits: Limits, step_ticks: StepTi
   // faster one may bend sharply enough to do that in one tick.
   top = 2.0 * F64(limits.max_per_tick) / F64(step_ticks)
   (F64(@bend()) / F64(step_ticks * step_ticks)).clamp(-top, top)
+}
+
+// The curve's stride in the tick that ends `elapsed` ticks after the latest target, unless that's
+// too fast for the rig. The places are rounded and not the stride, so no fraction is lost.
+pub fn Trend.stride(self, elapsed: Size, limits: Limits, step_ticks: StepTicks) -> Stride {
+  stride = @offset_at(F64(elapsed), step_ticks) - @offset_at(F64(elapsed) - 1.0, step_ticks)
+  stride.to_int_clamped(-limits.max_per_tick, limits.max_per_tick)
+}
+
+// How far the curve is past the latest target, to the nearest nanometer. After one step it goes on
+// in a straight line.
+fn Trend.offset_at(self, elapsed: F64, step_ticks: StepTicks) -> F64 {
+  steps = elapsed / F64(step_ticks)
+  bends = if steps <= 1.0 { steps * (steps + 1.0) / 2.0 } else { 1.5 * steps - 0.5 }
+  (steps * F64(@rise()) + bends * F64(@bend()) + 0.5).floor()
+}
+
+// How far from the curve's stride the rig may pass the latest target, to keep time. It's a tenth of
+// the speed in the faster of the last two steps, and 1 nm for rounding.
+pub fn Trend.stride_tolerance(self, step_ticks: StepTicks) -> Stride {
+  max(@rise().abs(), (@middle - @oldest).abs()) / (10 * step_ticks) + 1
 }
 
 // The highest speed from which a Blend can turn the rig around within `room`, with a tick to spare.

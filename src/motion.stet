@@ -1,6 +1,7 @@
 // Chooses the rig's target for each tick. It moves to the model's target when there is one.
 // Otherwise it extends the recent curve, slows down and holds.
-import ./actuator { Actuator, Position }
+import ./actuator { Actuator, Position, Speed }
+import ./approach { Approach, Pass }
 import ./curve { Blend, StepTicks, Trend, Waypoint }
 
 // How many ticks in a row may be guessed, counting those that are spent slowing down.
@@ -17,33 +18,68 @@ pub table Mode | is_guess: Bool {
   hold         | false
 }
 
+// The way to the model's target. A rig that has a limit on acceleration gets an approach.
+type Plan = blend(Blend) | approach(Approach)
+
+fn Plan.target(self) -> Position {
+  match self {
+    :blend(blend) => blend.to.position
+    :approach(path) => path.target
+  }
+}
+
 pub type Motion {
   pub readonly actuator: Actuator,
   pub readonly pace: Pace,
   pub readonly trend: Trend,
   pub readonly guessed_ticks: GuessTicks = 0,  // since the model's latest target came
-  blend: Blend? = none,                        // none while the model is awaited
-  ticks_left: Size = 0,                        // of the blend
+  pub readonly ticks_left: Size = 0,           // of the plan
+  plan: Plan? = none,                          // none while the model is awaited
+
+  // With a limit on acceleration, the actuator's stride takes the place of these.
   velocity: F64 = 0.0,
   remainder: F64 = 0.0,  // how far the guess is past the whole nanometer that the rig was sent
 }
   claim @guessed_ticks <= @pace.guess_ticks
-  claim if @blend is some(blend) { @actuator.limits.is_in_travel(blend.to.position) }
+  claim if @plan is some(plan) {
+    @actuator.limits.is_in_travel(plan.target()) and match plan {
+      :blend(_) => @actuator.limits.max_change is none
+      :approach(path) => @actuator.limits.max_change == path.limit
+    }
+  }
+
+  // While the model is awaited, the rig can stand still by the time that its guessed ticks run out.
+  claim if @plan is none and @actuator.limits.max_change is some(limit) {
+    @actuator.stride.abs() <= stoppable_stride(@pace.guess_ticks - @guessed_ticks, limit)
+  }
+
+// The longest stride after which the rig can brake for `ticks`, and then hold.
+fn stoppable_stride(ticks: GuessTicks, limit: Speed) -> Int { (ticks + 1) * limit }
 
 pub fn Motion.new(actuator: Actuator, pace: Pace) -> Motion {
+  proved require actuator.stride == 0
+
   Motion { actuator, pace, trend: Trend.at_rest(actuator.position) }
 }
 
 pub fn Motion.position(self) -> Position { @actuator.position }
 
 // The model's target, until the rig has been commanded to it.
-pub fn Motion.destination(self) -> Position? { @blend?.to.position }
+pub fn Motion.destination(self) -> Position? { @plan?.target() }
 
 // The rig arrives at its destination within this many ticks. The Actuator may hold it back from its
 // plan, and then it covers what's left at the top speed.
 pub spec fn Motion.max_ticks_to_go(self) -> Int {
   destination = @destination() else return 0
   limits = @actuator.limits
+  if limits.max_change is some(limit) {
+    if @ticks_left > 0 {
+      return @ticks_left + approach.max_ticks_to_creep(limits, limit)
+    }
+
+    return approach.ticks_to_creep(@actuator, destination, limit)
+  }
+
   if @ticks_left > 0 {
     return @ticks_left + limits.ticks_to_cover(limits.high - limits.low)
   }
@@ -54,26 +90,50 @@ pub spec fn Motion.max_ticks_to_go(self) -> Int {
 // The most ticks that any move takes.
 pub spec fn Motion.max_ticks_per_move(self) -> Int {
   limits = @actuator.limits
+  if limits.max_change is some(limit) {
+    planned = max(@pace.step_ticks, approach.ticks_for_any_move(limits, limit))
+    return planned + approach.max_ticks_to_creep(limits, limit)
+  }
+
   max(@pace.step_ticks, @pace.guess_ticks) + 2 * limits.ticks_to_cover(limits.high - limits.low)
 }
 
 // Sets off for the model's next target, from wherever the rig is and at the velocity that it has.
-pub fn Motion.head_for(edit self, target: Position) {
+// `held_ticks` is how long it has held since the last one.
+pub fn Motion.head_for(edit self, target: Position, held_ticks: Size = 0) {
   proved require @actuator.limits.is_in_travel(target)
   claim @destination() == target and @max_ticks_to_go() <= @max_ticks_per_move()
   claim @actuator == old @actuator and @pace == old @pace
-
-  // A short guess has done part of the step, so the rest keeps to the schedule. A long one may have
-  // strayed far, so it gets as long to come back as it took to go.
-  wanted_ticks = max(@pace.step_ticks - @guessed_ticks, @guessed_ticks)
+  claim if @actuator.limits.max_change is not none {
+    @ticks_left >= @pace.step_ticks - old @guessed_ticks - held_ticks
+  }
 
   limits = @actuator.limits
   @trend = @trend.followed_by(target)
-  from = Waypoint { position: @position(), velocity: @velocity }
-  to = Waypoint { position: target, velocity: @trend.passing_velocity(limits, @pace.step_ticks) }
-  blend = Blend(from, to, wanted_ticks, limits, @pace.step_ticks)
-  @ticks_left = blend.ticks
-  @blend = blend
+  if limits.max_change is some(limit) {
+    pass = Pass {
+      target,
+      stride: @trend.stride(0, limits, @pace.step_ticks),
+      tolerance: @trend.stride_tolerance(@pace.step_ticks),
+      most: min(stoppable_stride(@pace.guess_ticks, limit), limits.max_per_tick),
+    }
+
+    ticks_until_due = @pace.step_ticks - @guessed_ticks - held_ticks
+    path = Approach(@actuator, limit, pass, max(ticks_until_due, 1))
+    @ticks_left = path.ticks
+    @plan = :approach(path)
+  } else {
+    // A short guess has done part of the step, so the rest keeps to the schedule. A long one may
+    // have strayed far, so it gets as long to come back as it took to go.
+    wanted_ticks = max(@pace.step_ticks - @guessed_ticks, @guessed_ticks)
+
+    from = Waypoint { position: @position(), velocity: @velocity }
+    to = Waypoint { position: target, velocity: @trend.passing_velocity(limits, @pace.step_ticks) }
+    blend = Blend(from, to, wanted_ticks, limits, @pace.step_ticks)
+    @ticks_left = blend.ticks
+    @plan = :blend(blend)
+  }
+
   @guessed_ticks = 0
   @remainder = 0.0
 }
@@ -94,8 +154,13 @@ pub fn Motion.tick(edit self) -> Mode {
     @position() == (old self).position() and @guessed_ticks == @pace.guess_ticks
   }
 
-  if @blend is some(blend) { return @follow(blend) }
-  if @guessed_ticks < @pace.guess_ticks { return @guess() }
+  if @plan is some(:blend(blend)) { return @follow(blend) }
+  if @plan is some(:approach(path)) { return @close_in(path) }
+  if @guessed_ticks < @pace.guess_ticks {
+    return if @actuator.limits.max_change is some(limit) { @guess_within(limit) } else { @guess() }
+  }
+
+  @actuator.move_toward(@position())
   @velocity = 0.0
   :hold
 }
@@ -114,7 +179,23 @@ fn Motion.follow(edit self, blend: Blend) -> Mode {
   @actuator.move_toward(wanted)
   @velocity = velocity
   if @ticks_left > 0 or @position() != blend.to.position { return :move }
-  @blend = none
+  @plan = none
+  :arrive
+}
+
+fn Motion.close_in(edit self, path: Approach) -> Mode {
+  proved require @plan == :approach(path)
+
+  if @ticks_left > 0 {
+    @actuator.move_toward(@position() + path.next_stride(@actuator, @ticks_left))
+    @ticks_left -= 1
+  } else {
+    approach.creep(edit @actuator, path.target, path.limit)
+  }
+
+  can_stop = @actuator.stride.abs() <= stoppable_stride(@pace.guess_ticks, path.limit)
+  if @ticks_left > 0 or @position() != path.target or not can_stop { return :move }
+  @plan = none
   :arrive
 }
 
@@ -141,6 +222,34 @@ fn Motion.guess(edit self) -> Mode {
   @remainder = distance - (F64(wanted) - F64(@position()))
   @actuator.move_toward(wanted)
   @velocity = velocity
+  @guessed_ticks += 1
+  if is_extending { :extend } else { :slow }
+}
+
+// The same guess in whole strides, which brakes as early as the limit on acceleration demands.
+fn Motion.guess_within(edit self, limit: Speed) -> Mode {
+  require @guessed_ticks < @pace.guess_ticks
+
+  (limits, last) = (@actuator.limits, @actuator.stride)
+  is_extending = @guessed_ticks < @pace.guess_ticks / 2
+  ticks_to_hold = @pace.guess_ticks - @guessed_ticks
+
+  // Slowing evenly for this many ticks would just reach the end of the travel.
+  room = if last > 0 { limits.high - @position() } else { @position() - limits.low }
+  ticks_to_end = if last == 0 { ticks_to_hold } else { 2 * room / last.abs() }
+
+  // To slow early for that end would make the rig late for a step that may still come in time.
+  is_on_course =
+    @guessed_ticks < @pace.step_ticks and limits.is_in_travel(@trend.predicted_target())
+  stride = if is_extending and (is_on_course or ticks_to_end >= @pace.guess_ticks / 2) {
+    @trend.stride(@guessed_ticks + 1, limits, @pace.step_ticks)
+  } else {
+    ticks = min(ticks_to_hold, ticks_to_end)
+    last * ticks / (ticks + 1)
+  }
+
+  top = stoppable_stride(ticks_to_hold - 1, limit)
+  @actuator.move_toward(@position() + stride.clamp(-top, top))
   @guessed_ticks += 1
   if is_extending { :extend } else { :slow }
 }

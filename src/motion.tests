@@ -246,7 +246,7 @@ fn expect_as_planned(limits: Limits, pace: Pace, steps: [(Position, Size)]) {
   var motion = motion_at_zero(limits, pace.step_ticks, pace.guess_ticks)
   for (target, delay) in steps {
     motion.head_for(target)
-    plan = motion.blend else panic("it has just set off")
+    some(:blend(plan)) = motion.plan else panic("it has just set off")
     for ticks_left in reverse 0..plan.ticks {
       (previous, planned) = (motion.position(), plan.at(ticks_left).0)
       _ = motion.tick()
@@ -292,4 +292,135 @@ test "a plan that rounds to a nanometer over the top speed is held to it" {
   _ = motion.go_to(-898)
   motion.velocity = -1.0 / 6.0
   expect motion.go_to(750)[5..9] == [-514, -387, -259, -131]  // The plan has -258 and -130.
+}
+
+// The rest is about a rig with a limit on acceleration.
+fn limited(max_change: Speed, step_ticks: StepTicks, guess_ticks: GuessTicks) -> Motion {
+  motion_at_zero(Limits { ..roomy, max_change }, step_ticks, guess_ticks)
+}
+
+fn Motion.strides(edit self, count: Int) -> List<(Mode, Int)> {
+  var strides = List<(Mode, Int)>()
+  for _ in 0..count {
+    mode = @tick()
+    strides.push((mode, @actuator.stride))
+  }
+
+  strides
+}
+
+test "a limit that the curve keeps to leaves the rig on it, and a right guess leaves no mark" {
+  var motion = limited(each(50, 1_000_000), 4, 10)
+  for target in [160, 640, 1440] { _ = motion.go_to(target) }
+  expect motion.go_to(2560) == [1690, 1960, 2250, 2560]
+  expect motion.ticks(3) == [(:extend, 2890), (:extend, 3240), (:extend, 3610)]
+  expect motion.go_to(4000) == [4000]
+}
+
+test "a guess slows evenly, or brakes sooner if the limit demands it" {
+  (limit, strides) =
+    each((1000, [600, 600, 600, 450, 300, 150]), (100, [600, 500, 400, 300, 200, 100]))
+  var motion = limited(limit, 10, 6)
+  for step in 1..=4 { _ = motion.go_to(6000 * step) }
+  for index, (mode, stride) in motion.strides(6) {
+    expect stride == strides[index] and mode == if index < 3 { :extend } else { :slow }
+  }
+
+  expect motion.strides(2) == [(:hold, 0), (:hold, 0)]
+}
+
+test "the rig passes as fast as it can stop from in its guessed ticks" {
+  (guess_ticks, side) = (each(0..=7), each(1, -1))
+  var motion = limited(100, 10, guess_ticks)
+  for step in 1..=4 { _ = motion.go_to(side * 6000 * step) }
+  expect motion.actuator.stride == side * min(100 * (guess_ticks + 1), 600)
+}
+
+test "a limited guess keeps up a creep of less than a nanometer a tick" {
+  var motion = limited(1, 1000, 2000)
+  for step in 1..=3 { _ = motion.go_to(step * 400) }
+  _ = motion.ticks(1000)
+  expect motion.position() == 1600
+}
+
+test "a guess eases up to the end of the travel, however high the limit" {
+  side = each(1, -1)
+  limits = Limits { low: -100_000, high: 100_000, max_per_tick: 5000, max_change: 1_000_000 }
+  var motion = motion_at_zero(limits, 10, 100)
+  for step in 1..=each(3, 8) { _ = motion.go_to(side * step * 10_000) }
+
+  var speed = 1000
+  for (_, stride) in motion.strides(101) {
+    expect speed - 50 <= side * stride <= speed + 50
+    speed = side * stride
+  }
+
+  expect speed == 0
+}
+
+test "a limited rig keeps time on a sway, even if every step comes with one tick left" {
+  (delay, limit) = (each(0..=9), each(10_000, 1_000_000))
+  var motion = limited(limit, 10, 30)
+  for step in 1..=3 { _ = motion.go_to(sway(10 * step)) }
+  for step in 4..=200 {
+    path = motion.ticks(delay).map(tick => tick.1) + motion.go_to(sway(10 * step))
+    expect path.size == 10
+    for index, position in path {
+      expect (position - sway(10 * step - 9 + index)).abs() <= 5000
+    }
+  }
+}
+
+test "if a plan ever runs out short of its target, the rig still gets there" {
+  var motion = limited(100, 10, 0)
+  motion.head_for(5000)
+  _ = motion.ticks(3)
+  motion.ticks_left = 0
+  strides = motion.strides(60)
+  expect strides[..3] == [(:move, 164), (:move, 64), (:move, 100)]
+  expect strides.count(tick => tick.0 is :arrive) == 1 and motion.position() == 5000
+}
+
+type AnyLimit = Int where 1 <= it <= 3000
+
+test "a limited rig keeps every promise, and arrives within README.md's bound" (
+  steps: [(Near, AnyTicks)],
+  extra_step_ticks: FewTicks,
+  guess_ticks: FewTicks,
+  reach: Reach,
+  max_per_tick: TopSpeed,
+  limit: AnyLimit,
+) {
+  (end, step_ticks) = (30 * reach, 1 + extra_step_ticks)
+  limits = Limits { low: -end, high: end, max_per_tick, max_change: limit }
+  bound = F64(2 * end) / F64(max_per_tick) + 4.0 * (F64(2 * end) / F64(limit)).sqrt() + 9.0
+  var motion = motion_at_zero(limits, step_ticks, guess_ticks), path: List<Int> = [0, 0], waited = 0
+  for (target, delay) in steps.first_items(12) {
+    motion.head_for(target * reach, waited - motion.guessed_ticks)
+    ticks = motion.ticks_left
+    expect waited + ticks >= step_ticks and (ticks <= step_ticks or F64(ticks) <= bound)
+    for index, (mode, position) in motion.ticks(ticks + delay) {
+      late = index + 1 - ticks
+      expect mode == match late {
+        _ if late < 0 => :move
+        0 => :arrive
+        _ if late <= guess_ticks / 2 => :extend
+        _ if late <= guess_ticks => :slow
+        else => :hold
+      }
+
+      [.., earlier, previous] = path else panic("it starts with two")
+      expect position.abs() <= end and (position - previous).abs() <= max_per_tick
+      expect (position - 2 * previous + earlier).abs() <= limit
+      if mode is :arrive { expect position == target * reach }
+      if mode is :slow {
+        expect (position - previous).abs() <= (previous - earlier).abs()
+      }
+
+      if mode is :hold { expect position == previous }
+      path.push(position)
+    }
+
+    waited = delay
+  }
 }
