@@ -14,6 +14,7 @@ pub const changed = tasks.Notify.new()
 
 const max_past_runs = 16
 const bytes_per_step = 64
+const bytes_per_timing = 16
 
 // This leaves room for 10^14 runs before an ID has more than 15 digits.
 const max_first_id = 900_000_000_000_000
@@ -86,6 +87,8 @@ pub fn new() -> Lab {
 }
 
 pub fn Lab.start(edit self, actuator: Actuator, pace: Pace) -> RunId fails LabRefusal {
+  proved require actuator.stride == 0
+
   // A second rig can't take over from the first.
   claim if old @live is not none { fails and identical(self, old self) }
 
@@ -248,6 +251,7 @@ pub fn Lab.request(edit self, id: RunId, number: Size, target: Int) fails LabRef
   if @run(id)?.target_of(number) == target { return }
   if @live_run(id) is some(run) and run.can_add_step(number, target) {
     bytes = run.steps.bytes_to_push(bytes_per_step)
+      + if run.keeps_time() { run.timings.bytes_to_push(bytes_per_timing) } else { 0 }
     make_room(edit @past, bytes)
   }
 

@@ -1,6 +1,6 @@
 // One run of the rig. It numbers the rig's ticks and the model's steps, and pairs each step with
 // the force of the tick that reached its target.
-import ./actuator { Actuator, Position }
+import ./actuator { Actuator, Position, Stride }
 import ./motion { Mode, Motion, Pace }
 import ./paged_list { PagedList }
 
@@ -21,8 +21,24 @@ pub type Offset = Int where -800_000_000_000 <= it <= 800_000_000_000
 // A step that has its force, which the rig measured at `tick`.
 pub data Step { number: Size, target: Position, tick: Size, force: Force, delay: Delay }
 
-// A step that has no force yet. `arrival` is the tick that reached its target, once one has.
-pub data OpenStep { target: Position, delay: Delay, arrival: Size? = none }
+// How the rig reached a step: its stride in that tick, and how many ticks after the step was due.
+pub data Timing { stride: Stride, behind: Size }
+
+// What the model is told of a step. Only a rig with a limit on acceleration keeps time.
+pub data Reading { step: Step, timing: Timing? }
+
+// A step that has no force yet. Its `due` tick is a step after the last one arrived, or for the
+// first, after it was accepted. `arrival` is the tick that reached its target, once one has, and
+// `stride` is that tick's.
+pub data OpenStep {
+  target: Position,
+  delay: Delay,
+  due: DueTick,
+  arrival: Size? = none,
+  stride: Stride = 0,
+}
+
+pub type DueTick = Int where 0 <= it <= 1 << 57
 
 // A step whose target came after the relay had begun to guess.
 pub data Guess { target: Position, delay: Delay }
@@ -38,10 +54,16 @@ pub type Run {
   pub readonly measured_ticks: Size = 0,  // how many of those it has reported a force for
   pub readonly steps: PagedList<Step> = PagedList(),
   pub readonly open_step: OpenStep? = none,
+
+  // These are apart from `steps`, so that a run that doesn't keep time spends no memory on them.
+  pub readonly timings: PagedList<Timing> = PagedList(),
+  pub readonly total_behind: Size = 0,
+
   pub readonly targets: ProofOnly<List<Int>> = proof_only([]),  // of every tick
   pub readonly modes: ProofOnly<List<Mode>> = proof_only([]),  // of every tick
   pub readonly forces: ProofOnly<List<Int>> = proof_only([]),  // of every measured tick
   requested_at: ProofOnly<Size> = proof_only(0),  // `ticks`, when the latest step was accepted
+  begun_at: ProofOnly<Size> = proof_only(0),  // `ticks`, when the first step was accepted
   origin: ProofOnly<Position>,  // where the rig stood at the start
 }
   claim @targets.size == @ticks and @forces.size == @measured_ticks and @measured_ticks <= @ticks
@@ -59,6 +81,14 @@ pub type Run {
     (target - @origin).abs() <= @motion.actuator.limits.max_per_tick
   }
   claim @motion.position() == (@targets.last() else @origin)
+
+  // If the rig declared its acceleration, no stride of the whole run differs from the one before by
+  // more than the limit.
+  claim if @motion.actuator.limits.max_change is some(limit) {
+    every tick in 1..=@ticks { (@stride_at(tick) - @stride_at(tick - 1)).abs() <= limit }
+  }
+  claim @motion.actuator.stride == @stride_at(@ticks)
+  claim if @step_count() == 0 { @motion.actuator.stride == 0 }
 
   claim every method { @continues(old self) }
 
@@ -80,6 +110,27 @@ pub type Run {
         and @measured_ticks < tick <= @ticks
         and @targets.get(tick - 1) == open.target
         and @modes.get(tick - 1) == :arrive
+    }
+  }
+
+  // In a run that keeps time, no step arrives before it's due, and each one's timing agrees with
+  // what the rig was sent.
+  claim @timings.size == if @keeps_time() { @steps.size } else { 0 }
+  claim every index, timing in @timings.items {
+    tick = @steps.items[index].tick
+    timing.stride == @stride_at(tick) and timing.behind == tick - @due_at(index)
+  }
+  claim @total_behind == @timings.items.sum(timing => timing.behind)
+  claim @total_behind <= (@steps.last()?.tick else 0)
+  claim if @keeps_time() and @open_step is some(open) {
+    open.due == @due_at(@steps.size) and match open.arrival {
+      none => open.due <= @ticks + max(@motion.ticks_left, 1)
+      some(tick) => open.due <= tick and open.stride == @stride_at(tick)
+    }
+  }
+  claim every method {
+    if @step_count() > 0 {
+      @begun_at == if (old self).step_count() == 0 { old @ticks } else { old @begun_at }
     }
   }
 
@@ -123,6 +174,16 @@ spec fn waiting_since(steps: PagedList<Step>, open_step: OpenStep?) -> Size? {
   if open_step is some(open) { open.arrival } else { steps.last()?.tick }
 }
 
+// A tick's target. Before the first, the rig was at rest.
+spec fn Run.target_at(self, tick: Int) -> Int { @targets.get(tick - 1) else @origin }
+
+spec fn Run.stride_at(self, tick: Int) -> Int { @target_at(tick) - @target_at(tick - 1) }
+
+// When the step that follows `count` others is due.
+spec fn Run.due_at(self, count: Int) -> Int {
+  (@steps.items.get(count - 1)?.tick else @begun_at) + @motion.pace.step_ticks
+}
+
 // A step's target and figures, from when it's accepted.
 pub spec fn Run.accepted(self, number: Int) -> (Position, Delay)? {
   if @steps.items.get(number - 1) is some(step) { return (step.target, step.delay) }
@@ -154,12 +215,13 @@ spec fn Run.is_true_delay(self, delay: Delay, target: Int) -> Bool {
     }
 }
 
-// What the rig declared never changes, and nor does a past tick, or a step's target, figures or
-// force.
+// What the rig declared never changes, and nor does a past tick, or a step's target, figures,
+// force or timing.
 pub spec fn Run.continues(self, earlier: Run) -> Bool {
   @motion.actuator.limits == earlier.motion.actuator.limits
     and @motion.pace == earlier.motion.pace
     and every index, step in earlier.steps.items { @steps.items.get(index) == step }
+    and every index, timing in earlier.timings.items { @timings.items.get(index) == timing }
     and @accepted(earlier.step_count()) == earlier.accepted(earlier.step_count())
     and @origin == earlier.origin
     and earlier.targets.is_prefix_of(@targets)
@@ -169,6 +231,7 @@ pub spec fn Run.continues(self, earlier: Run) -> Bool {
 }
 
 pub fn Run.new(actuator: Actuator, pace: Pace) -> Run {
+  proved require actuator.stride == 0
   claim result.motion.actuator == actuator and result.motion.pace == pace
 
   Run { motion: Motion(actuator, pace), origin: proof_only(actuator.position) }
@@ -183,6 +246,9 @@ pub fn Run.step_count(self) -> Size {
 
 // Whether the model has sent a step. Until then there's no curve to extend.
 pub fn Run.has_begun(self) -> Bool { @step_count() > 0 }
+
+// Whether the rig declared its acceleration.
+pub fn Run.keeps_time(self) -> Bool { @motion.actuator.limits.max_change is not none }
 
 // Returns the rig's target for its next tick.
 pub fn Run.tick(edit self, number: Size) -> (Position, Mode) {
@@ -207,7 +273,11 @@ pub fn Run.tick(edit self, number: Size) -> (Position, Mode) {
 
   if number != @ticks + 1 { fail RigFault.wrong_tick }
   mode = if @has_begun() { @motion.tick() } else { Mode.hold }
-  if mode is :arrive and edit @open_step is some(open) { open.arrival = number }
+  if mode is :arrive and edit @open_step is some(open) {
+    open.arrival = number
+    open.stride = @motion.actuator.stride
+  }
+
   target = @motion.position()
   @ticks = number
   @targets = proof_only(@targets + [target])
@@ -231,6 +301,11 @@ pub fn Run.measure(edit self, tick: Size, force: Force) -> Bool {
   @forces = proof_only(@forces + [force])
   open = @open_step else return false
   if open.arrival != tick { return false }
+  if @motion.actuator.limits.max_change is not none {
+    @timings.push(Timing { stride: open.stride, behind: tick - open.due })
+    @total_behind += tick - open.due
+  }
+
   @steps.push(Step { number: @steps.size + 1, target: open.target, tick, force, delay: open.delay })
   @open_step = none
   true
@@ -261,9 +336,12 @@ pub fn Run.request(edit self, number: Size, target: Int) {
 
   if number != @steps.size + 1 { fail StepRefusal.wrong_step }
   if not @motion.actuator.limits.is_in_travel(target) { fail StepRefusal.outside_travel }
-  @open_step = OpenStep { target, delay: @delay_of(target) }
+  delay = @delay_of(target)
+  due = (@steps.last()?.tick else @ticks) + @motion.pace.step_ticks
+  @open_step = OpenStep { target, delay, due }
   @requested_at = proof_only(@ticks)
-  @motion.head_for(target)
+  @begun_at = proof_only(if number == 1 { @ticks } else { @begun_at })
+  @motion.head_for(target, delay.held_ticks)
 }
 
 // Returns the step once it has its force.
@@ -272,6 +350,13 @@ pub fn Run.step(self, number: Size) -> Step? {
   claim if result is some(step) { step.number == number and @steps.items.has(step) }
 
   @steps.get(number - 1)
+}
+
+pub fn Run.reading(self, number: Size) -> Reading? {
+  claim result?.step == @steps.items.get(number - 1)
+  claim result?.timing == @timings.items.get(number - 1)
+
+  Reading { step: try @step(number), timing: @timings.get(number - 1) }
 }
 
 // Returns none unless the step was guessed. The rig may be lost before it reaches a step, so one

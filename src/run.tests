@@ -1,4 +1,4 @@
-import ./actuator { Limits }
+import ./actuator { Limits, Speed }
 
 const limits = Limits { low: -5000, high: 8000, max_per_tick: 500 }
 
@@ -148,4 +148,65 @@ test "the rules hold in any order of ticks, forces and steps" (
 
     expect run.guess(index + 1) == expected
   }
+}
+
+fn timed_run(pace: Pace, max_change: Speed = 100) -> Run {
+  Run(Actuator.at(0, Limits { ..limits, max_change }) else panic("0 is outside"), pace)
+}
+
+test "the first step is due a step after it's accepted, and each other a step after the last arrived" {
+  var run = timed_run(Pace { step_ticks: 4, guess_ticks: 1 })
+  run.play(9)
+  for index, wait in [0, 3, 4, 9, 0] {
+    run.play(wait)
+    run.request(index + 1, 0)
+    while run.open_step is not none { run.play(1) }
+  }
+
+  expect run.step_list().map(step => step.tick) == [13, 17, 22, 32, 36]
+  for index, behind in [0, 0, 1, 6, 0] {
+    expect run.reading(index + 1)?.timing == Timing { stride: 0, behind }
+  }
+
+  expect run.total_behind == 7
+}
+
+// This judges the run only by what the rig sees.
+test "the limit and the timings hold in any order of ticks, forces and steps" (
+  events: [Event],
+  extra_step_ticks: Few,
+  guess_ticks: Few,
+  few: Few,
+) {
+  (step_ticks, limit) = (1 + extra_step_ticks, 10 + few * few * few)
+  var run = timed_run(Pace { step_ticks, guess_ticks }, limit)
+  var position = 0, stride = 0, due: Int? = none, timings = List<Timing>()
+  for event in events + List.filled(20, Event.ticks(9)) {
+    match event {
+      :ticks(count) => for _ in 0..count {
+        (target, mode) = run.tick(run.ticks + 1)
+        expect (target - position - stride).abs() <= limit
+        stride = target - position
+        position = target
+        if mode is :arrive and due is some(tick) {
+          expect run.ticks >= tick
+          timings.push(Timing { stride, behind: run.ticks - tick })
+          due = run.ticks + step_ticks
+        }
+      }
+      :forces(count) => for _ in 0..min(count, run.ticks - run.measured_ticks) {
+        _ = run.measure(run.measured_ticks + 1, 0)
+      }
+      :step(target) => if run.open_step is none {
+        run.request(run.steps.size + 1, target)
+        due = due else run.ticks + step_ticks
+      }
+    }
+
+    expect run.total_behind == timings[..run.steps.size].sum(timing => timing.behind)
+  }
+
+  for tick in run.measured_ticks + 1..=run.ticks { _ = run.measure(tick, 0) }
+  expect run.step_count() == timings.size
+  for index, timing in timings { expect run.reading(index + 1)?.timing == timing }
 }
