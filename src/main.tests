@@ -470,3 +470,42 @@ test "an observer can't move the rig or start a run" {
     expect last_words("ann", line) == "end bad_line\n"
   })
 }
+
+// The rest is about a rig that declares its acceleration. This one's limit is 10,000.
+const limited = "start position=0 low=-100000000 high=100000000 speed=500000000 rate=1000 step=10 guess=30 accel=10000000000\n"
+
+test "a rig may declare its acceleration, first or last" {
+  accel = each("accel=1000000", "accel=1000000000000")
+  others = limited.replace(" accel=10000000000", "")
+  line = each(others.replace("start", "start {accel}"), others.replace("\n", " {accel}\n"))
+  with_relay(() => {
+    run = start_rig(line)
+    login("model", "model")
+    expect send("model", "join\n")
+      == "run {run} next=1 position=0 low=-100000000 high=100000000 step=10 guess=30\n"
+  })
+}
+
+test "an acceleration that's too small, too large, malformed or misplaced is refused" {
+  (good, bad) = each(
+    ("accel=10000000000", "accel=999999"),
+    ("accel=10000000000", "accel=0"),
+    ("accel=10000000000", "accel=-1"),
+    ("accel=10000000000", "accel="),
+    ("accel=10000000000", "accel"),
+    ("accel=10000000000", "accel=1e10"),
+    ("accel=10000000000", "accel=1000000000001"),
+    ("accel=10000000000", "accel=10000000000 accel=10000000000"),
+    ("accel=10000000000", "jerk=10000000000"),
+    ("guess=30 ", ""),
+    ("guess=30", "accel=10000000000"),
+    (
+      "speed=500000000 rate=1000 step=10 guess=30 accel=10000000000",
+      "speed=1000000000000 rate=1000000000000 step=10 guess=30 accel=1000000000000",
+    ),
+  )
+  with_relay(() => {
+    login("rig", "rig")
+    expect last_words("rig", limited.replace(good, bad)) == "end bad_start\n"
+  })
+}

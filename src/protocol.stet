@@ -26,7 +26,8 @@ spec fn declared(words: [[u8]], name: Str) -> Int? {
   parsed_int(try word.cut('=').1)
 }
 
-// Whether these are what the line declares. Its speed is rounded down to a distance for each tick.
+// Whether these are what the line declares. Its speed is rounded down to a distance for each tick,
+// and its acceleration to a change of that distance.
 pub spec fn declares(line: Str, actuator: Actuator, pace: Pace) -> Bool {
   words = line.word_list()
   per_tick = actuator.limits.max_per_tick
@@ -38,20 +39,33 @@ pub spec fn declares(line: Str, actuator: Actuator, pace: Pace) -> Bool {
     and declared(words, "speed") is some(speed)
     and declared(words, "rate") is some(rate)
     and per_tick * rate <= speed < (per_tick + 1) * rate
+    and match actuator.limits.max_change {
+      none => declared(words, "accel") is none
+      some(limit) => declared(words, "accel") is some(accel)
+        and limit * rate * rate <= accel < (limit + 1) * rate * rate
+    }
 }
 
-// Reads the rig's declaration. Its fields may be in any order, but each has to be there once.
+// Reads the rig's declaration. Its fields may be in any order, but each has to be there once, apart
+// from `accel`, which may be left out.
 pub fn parse_start(line: Str) -> (Actuator, Pace)? {
-  claim if result is some((actuator, pace)) { declares(line, actuator, pace) }
+  claim if result is some((actuator, pace)) {
+    declares(line, actuator, pace) and actuator.stride == 0
+  }
 
   words = line.words().list()
-  if words is not ["start", _, _, _, _, _, _, _] { return none }
+  accel = field(words, "accel")
+  if words is not ["start", ..] or words.size != (if accel is none { 8 } else { 9 }) { return none }
   ticks_per_second = try field(words, "rate")
   if ticks_per_second < 1 { return none }
   limits = Limits {
     low: try Position.of(try field(words, "low")),
     high: try Position.of(try field(words, "high")),
     max_per_tick: try speed_per_tick(try Speed.of(try field(words, "speed")), ticks_per_second),
+    max_change: match accel {
+      some(value) => try change_per_tick(try Speed.of(value), ticks_per_second)
+      none => none
+    },
   }
 
   pace = Pace {
@@ -63,7 +77,7 @@ pub fn parse_start(line: Str) -> (Actuator, Pace)? {
 }
 
 fn field(words: [Str], name: Str) -> Int? {
-  claim if result is some(value) { declared(words, name) == value }
+  claim result == declared(words, name)
 
   for word in words {
     (key, value) = word.cut('=')
@@ -81,6 +95,16 @@ fn speed_per_tick(per_second: Speed, ticks_per_second: Int) -> Speed? {
   }
 
   Speed.of(per_second / ticks_per_second)
+}
+
+// The square of a rate may not fit in an Int, so this divides twice.
+fn change_per_tick(per_second_squared: Speed, ticks_per_second: Int) -> Speed? {
+  require ticks_per_second >= 1
+  spec square = ticks_per_second * ticks_per_second
+  claim (result is none) == (per_second_squared < square)
+  claim if result is some(limit) { limit * square <= per_second_squared < (limit + 1) * square }
+
+  Speed.of(per_second_squared / ticks_per_second / ticks_per_second)
 }
 
 pub type RigCommand = tick(number: Size) | force(tick: Size, force: Force)

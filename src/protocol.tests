@@ -43,6 +43,15 @@ test "a declaration that's incomplete or makes no sense is refused" {
   expect parse_start(declaration.replace(good, bad)) is none
 }
 
+test "an acceleration may be in any place, and is rounded down to a limit for each tick" {
+  (accel, limit) =
+    each((1_000_000, 1), (1_999_999, 1), (2_000_000, 2), (1_000_000_000_000, 1_000_000))
+  var words: List<Text> = declaration.words().map(word => "{word}")
+  words.insert(each(1..=8), "accel={accel}")
+  (actuator, _) = parse_start(words.join(" ")) else panic("it was refused")
+  expect actuator.limits == Limits { low: -50, high: 80, max_per_tick: 2, max_change: limit }
+}
+
 test "the rig's lines hold whole numbers" {
   expect parse_rig_command("tick 3") == :tick(3)
   expect parse_rig_command("force 3 -20") == :force(3, -20)
