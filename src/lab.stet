@@ -7,7 +7,7 @@ import tasks
 import server/config
 import ./actuator { Actuator, Position }
 import ./motion { Mode, Pace }
-import ./run { Force, Guess, RigFault, Run, Step, StepRefusal }
+import ./run { Force, Guess, Reading, RigFault, Run, StepRefusal }
 
 // Woken when a run starts or ends, and when a step gets its force.
 pub const changed = tasks.Notify.new()
@@ -30,6 +30,7 @@ pub shared port Shared = Lab {
   is_live,
   run_to_report,
   step_count,
+  total_behind,
   guess,
 }
 
@@ -267,11 +268,15 @@ fn make_room(edit past: List<PastRun>, bytes: Int) {
   }
 }
 
-pub fn Lab.step(self, id: RunId, number: Size) -> Step? {
+pub fn Lab.step(self, id: RunId, number: Size) -> Reading? {
   // A force comes from the run that was asked for, whatever has started since.
-  claim result == if @run_with(id) is some(run) { run.steps.get(number - 1) } else { none }
+  claim if @run_with(id) is some(run) {
+    result?.step == run.steps.get(number - 1) and result?.timing == run.timings.get(number - 1)
+  } else {
+    result is none
+  }
 
-  (try @run(id)).step(number)
+  (try @run(id)).reading(number)
 }
 
 // The latest run that has any steps, or else the latest run.
@@ -288,6 +293,21 @@ pub fn Lab.step_count(self, id: RunId) -> Size fails LabRefusal {
   }
 
   (@run(id) else fail LabRefusal.no_such_run).step_count()
+}
+
+// Returns none if the run doesn't keep time.
+pub fn Lab.total_behind(self, id: RunId) -> Size? fails LabRefusal {
+  claim if @run_with(id) is some(run) {
+    succeeds and match result {
+      some(total) => run.keeps_time() and total == run.timings.items.sum(timing => timing.behind)
+      none => not run.keeps_time()
+    }
+  } else {
+    fails :no_such_run
+  }
+
+  run = @run(id) else fail LabRefusal.no_such_run
+  if run.keeps_time() { run.total_behind } else { none }
 }
 
 pub fn Lab.guess(self, id: RunId, number: Size) -> Guess? fails LabRefusal {

@@ -18,7 +18,7 @@ test "a step's force comes from its own run, whatever has started since" {
   lab.end(first)
   lab.end(lab.start_with_force(20))
   expect lab.start_with_force(30) == first + 2
-  for index, force in [10, 20, 30] { expect lab.step(first + index, 1)?.force == force }
+  for index, force in [10, 20, 30] { expect lab.step(first + index, 1)?.step.force == force }
   for id in [first - 1, first + 3] { expect lab.step(id, 1) is none }
 }
 

@@ -509,3 +509,58 @@ test "an acceleration that's too small, too large, malformed or misplaced is ref
     expect last_words("rig", limited.replace(good, bad)) == "end bad_start\n"
   })
 }
+
+test "a rig with a limit keeps time, and the next one without gets the lines that it always did" {
+  with_relay(() => {
+    run = start_rig(limited.replace("step=10 guess=30", "step=2 guess=2"))
+    join_model()
+    _ = send("model", "step 1 0\n")
+    for index, mode in ["move", "arrive", "extend", "slow", "hold", "hold", "hold"] {
+      tick = index + 1
+      expect send("rig", "tick {tick}\nforce {tick} 480\n") == "target {tick} 0 {mode}\n"
+    }
+
+    expect send("model", "step 2 0\n")
+      == "force 1 480 tick=2 guessed=0 held=0 error=0 gap=0 stride=0 behind=0\n"
+    expect send("rig", "tick 8\n") == "target 8 0 arrive\n"
+
+    // A step only counts toward `behind` once it has its force.
+    totals = """
+      guess 2 target=0 guessed=2 held=3 error=0 gap=0
+      report {run} steps=2 guesses=1 worst_error=0
+      """
+    login("ann", "ann")
+    expect send("ann", "report\n") == "{totals} behind=0\n"
+    _ = send("rig", "force 8 480\n")
+    second_force = "force 2 480 tick=8 guessed=2 held=3 error=0 gap=0 stride=0 behind=4\n"
+    expect receive("model") == second_force
+    close("rig")
+    expect send("model", "step 2 0\n") == second_force
+    expect send("model", "report\n") == "{totals} behind=4\n"
+
+    play_readme_example()
+    expect send("model", "report {run}\n") == "{totals} behind=4\n"
+  })
+}
+
+fn play_readme_example() {
+  run = start_rig("start position=0 low=-5000 high=5000 speed=500000 rate=1000 step=2 guess=2\n")
+  for (name, lines, reply) in [
+    ("model", "join\n", "run {run} next=1 position=0 low=-5000 high=5000 step=2 guess=2\n"),
+    ("model", "step 1 160\n", ""),
+    ("rig", "tick 1\nforce 1 150\n", "target 1 50 move\n"),
+    ("rig", "tick 2\nforce 2 480\n", "target 2 160 arrive\n"),
+    ("rig", "tick 3\nforce 3 900\n", "target 3 300 extend\n"),
+    ("model", "step 2 500\n", "force 1 480 tick=2 guessed=0 held=0 error=0 gap=0\n"),
+    ("rig", "tick 4\nforce 4 1500\n", "target 4 500 arrive\n"),
+    ("model", "", "force 2 1500 tick=4 guessed=1 held=0 error=-20 gap=-200\n"),
+  ] {
+    expect send(name, lines) == reply
+  }
+
+  expect send("model", "report\n") == """
+    guess 2 target=500 guessed=1 held=0 error=-20 gap=-200
+    report {run} steps=2 guesses=1 worst_error=20
+
+    """
+}

@@ -4,7 +4,7 @@ import ./actuator { Actuator, Limits, Position, Speed }
 import ./curve { StepTicks }
 import ./lab { Briefing, RunId }
 import ./motion { GuessTicks, Mode, Pace }
-import ./run { Delay, Force, Guess, Step }
+import ./run { Delay, Force, Guess, Step, Timing }
 
 const max_line_size = 512
 
@@ -165,10 +165,12 @@ pub fn briefing_line(briefing: Briefing) -> Text {
   "run {id} next={next_step} {travel} step={pace.step_ticks} guess={pace.guess_ticks}\n"
 }
 
-pub fn force_line(step: Step) -> Text {
-  claim result == "force {step.number} {step.force} tick={step.tick} {delay_fields(step.delay)}\n"
+pub fn force_line(step: Step, timing: Timing?) -> Text {
+  spec figures = "{delay_fields(step.delay)}{timing_fields(timing)}"
+  claim result == "force {step.number} {step.force} tick={step.tick} {figures}\n"
 
-  "force {step.number} {step.force} tick={step.tick} {delay_fields(step.delay)}\n"
+  start = "force {step.number} {step.force} tick={step.tick}"
+  "{start} {delay_fields(step.delay)}{timing_fields(timing)}\n"
 }
 
 pub fn guess_line(number: Size, guess: Guess) -> Text {
@@ -182,4 +184,22 @@ fn delay_fields(delay: Delay) -> Text {
     == "guessed={delay.guessed_ticks} held={delay.held_ticks} error={delay.error} gap={delay.gap}"
 
   "guessed={delay.guessed_ticks} held={delay.held_ticks} error={delay.error} gap={delay.gap}"
+}
+
+fn timing_fields(timing: Timing?) -> Text {
+  claim if timing is some(kept) {
+    result == " stride={kept.stride} behind={kept.behind}"
+  } else {
+    result == ""
+  }
+
+  Timing { stride, behind } = timing else return ""
+  " stride={stride} behind={behind}"
+}
+
+// What ends a report's totals, if its run keeps time.
+pub fn behind_field(total: Size?) -> Text {
+  claim if total is some(ticks) { result == " behind={ticks}" } else { result == "" }
+
+  if total is some(ticks) { " behind={ticks}" } else { "" }
 }

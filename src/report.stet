@@ -59,8 +59,9 @@ spec fn worst_error_of(steps: [CallOf<Shared.guess>]) -> Int {
   if step.result is some(some(guess)) { max(earlier, guess.delay.error.abs()) } else { earlier }
 }
 
-spec fn totals_of(id: RunId, steps: [CallOf<Shared.guess>]) -> [u8] {
-  "report {id} steps={steps.size} guesses={count_of(steps)} worst_error={worst_error_of(steps)}\n"
+spec fn totals_of(id: RunId, steps: [CallOf<Shared.guess>], behind: Size?) -> [u8] {
+  (guesses, ending) = (count_of(steps), protocol.behind_field(behind))
+  "report {id} steps={steps.size} guesses={guesses} worst_error={worst_error_of(steps)}{ending}\n"
 }
 
 fn send_run(edit connection: Connection, id: RunId) {
@@ -76,15 +77,19 @@ fn send_run(edit connection: Connection, id: RunId) {
     steps = Shared.guess.calls
     steps.slice(steps_per_page * Connection.send.calls.size, steps.size) is some(page)
       and page.size <= steps_per_page
+      and last Shared.total_behind(id) returned behind
       and bytes
-        == lines_of(page) + if page.size < steps_per_page { totals_of(id, steps) } else { [] }
+        == lines_of(page)
+          + if page.size < steps_per_page { totals_of(id, steps, behind) } else { [] }
   }
 
   claim if succeeds {
     Connection.send.calls.size == Shared.guess.calls.size / steps_per_page + 1
   }
 
+  // There's no wait between these, so a step that comes during the report is in neither.
   step_count = Shared.step_count(id)
+  ending = protocol.behind_field(Shared.total_behind(id))
   var page = "", guess_count = 0, worst_error = 0
   for index in 0..step_count {
     invariant Shared.guess.calls.size == index
@@ -111,6 +116,6 @@ fn send_run(edit connection: Connection, id: RunId) {
   }
 
   connection.send(
-    "{page}report {id} steps={step_count} guesses={guess_count} worst_error={worst_error}\n"
+    "{page}report {id} steps={step_count} guesses={guess_count} worst_error={worst_error}{ending}\n"
   )
 }
