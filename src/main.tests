@@ -1,4 +1,5 @@
 // These tests run the real main on a simulated network and clock.
+import math { tau }
 import tasks
 import server/scenarios { checkpoint, close, kill, send_sigterm, start, wait, write_bytes }
 
@@ -563,4 +564,179 @@ fn play_readme_example() {
     report {run} steps=2 guesses=1 worst_error=20
 
     """
+}
+
+// What the model is told of a step.
+data Told { tick: Int, guessed: Int, held: Int, error: Int, stride: Int, behind: Int }
+
+// Plays the rig and the model of a run that keeps time. It checks every tick against what the rig
+// declared, and every force against what the rig was sent.
+type Bench {
+  declaration: Text,
+  run: Int,
+  position: Int,
+  stride: Int = 0,
+  sharpest: Int = 0,  // the most that a stride has differed from the one before
+  modes: List<Text> = [],
+  told: List<Told> = [],
+}
+
+fn number_in(line: Str, name: Str) -> Int {
+  word = line.words().first_where(word => word.cut('=').0 == name) else panic("a field is missing")
+  word.cut('=').1?.to_int() else panic("a field isn't a number")
+}
+
+fn Bench.new(line: Str) -> Bench {
+  run = start_rig(line)
+  join_model()
+  Bench { declaration: line, run, position: number_in(line, "position") }
+}
+
+fn Bench.declared(self, name: Str) -> Int { number_in(@declaration, name) }
+
+// Plays that many ticks. Returns their modes.
+fn Bench.play(edit self, count: Int) -> ignorable List<Text> {
+  (first, rate) = (@modes.size, @declared("rate"))
+  (low, high) = (@declared("low"), @declared("high"))
+  (top, limit) = (@declared("speed") / rate, @declared("accel") / (rate * rate))
+  for line in play_ticks(first + 1, first + count).lines() {
+    ["target", _, word, mode] = line.words().list() else panic("no target")
+    target = word.to_int() else panic("no target")
+    stride = target - @position
+    @sharpest = max(@sharpest, (stride - @stride).abs())
+    expect low <= target <= high and stride.abs() <= top and @sharpest <= limit
+    if mode == "hold" { expect stride == 0 }
+    @position = target
+    @stride = stride
+    @modes.push(mode)
+  }
+
+  expect @modes.size == first + count
+  copy @modes[first..]
+}
+
+// Sends the next step, and ticks until it arrives. Returns how many ticks that took.
+fn Bench.step(edit self, target: Int) -> ignorable Int {
+  (number, sent_at) = (@told.size + 1, @modes.size)
+  due = (@told.last()?.tick else sent_at) + @declared("step")
+  expect send("model", "step {number} {target}\n") == ""
+  if due - sent_at > 1 { expect @play(due - sent_at - 1).all(mode => mode == "move") }
+  while @play(1) == ["move"] {}
+  expect @modes.last() == "arrive" and @position == target
+
+  (line, tick) = (receive("model"), @modes.size)
+  expect line.starts_with("force {number} {100 * tick} tick={tick} ")
+  expect line.ends_with(" stride={@stride} behind={tick - due}\n")
+  @told.push(Told {
+    tick,
+    guessed: number_in(line, "guessed"),
+    held: number_in(line, "held"),
+    error: number_in(line, "error"),
+    stride: @stride,
+    behind: tick - due,
+  })
+
+  tick - sent_at
+}
+
+// The report's last line.
+fn totals() -> Text {
+  send("model", "report\n").lines().last() else panic("no report")
+}
+
+// Plays 400 steps of a 20 mm sway. `wait` gives the ticks that pass before a step.
+fn sway(line: Str, wait: fn(Int) -> Int) -> Bench {
+  var bench = Bench(line)
+  for step in 1..=400 {
+    if wait(step) > 0 { bench.play(wait(step)) }
+    target = 20_000_000.0 * (1.0 - (tau * F64(step) / 100.0).cos())
+    bench.step(target.round().to_int() else panic("it's out of range"))
+  }
+
+  bench
+}
+
+fn is_near_true_stride(step: Int, stride: Int) -> Bool {
+  (F64(stride) - 125_664.0 * (tau * F64(step) / 100.0).sin()).abs() <= 4000.0
+}
+
+fn stall(step: Int) -> Int {
+  if step == 25 { 60 } else { 0 }
+}
+
+test "a sway that's on time is followed gently, however high the limit" {
+  accel = each("accel=10000000000", "accel=1000000000000")
+  with_relay(() => {
+    bench = sway(limited.replace("accel=10000000000", accel), _ => 0)
+    for index, told in bench.told {
+      expect told.tick == 10 * (index + 1) and is_near_true_stride(index + 1, told.stride)
+    }
+
+    expect bench.sharpest <= 2000
+    expect totals() == "report {bench.run} steps=400 guesses=0 worst_error=0 behind=0"
+  })
+}
+
+test "a sway keeps time though the model uses 8 of each step's 10 ticks" {
+  with_relay(() => {
+    bench = sway(limited, step => if step > 1 { 8 } else { 0 })
+    expect bench.told[399].tick <= 4030
+    for step in 6..=400 {
+      told = bench.told[step - 1]
+      expect told is Told { guessed: 8, held: 0, behind: 0, .. }
+      expect is_near_true_stride(step, told.stride)
+    }
+  })
+}
+
+test "a stall puts just its own step behind" {
+  with_relay(() => {
+    bench = sway(limited, stall)
+    for (first, last, mode) in [(241, 255, "extend"), (256, 270, "slow"), (271, 300, "hold")] {
+      expect bench.modes[first - 1..last].all(actual => actual == mode)
+    }
+
+    stalled = bench.told[24]
+    expect stalled is Told { guessed: 30, held: 30, error: 4939, .. } and stalled.tick <= 380
+    for index, told in bench.told {
+      expect told.behind == if index == 24 { stalled.tick - 250 } else { 0 }
+      expect is_near_true_stride(index + 1, told.stride)
+    }
+
+    expect totals().ends_with(" guesses=1 worst_error=4939 behind={stalled.behind}")
+  })
+}
+
+test "with few guessed ticks, the rig passes slowly enough to stop in them" {
+  (guess, top) = each((0, 10_000), (4, 50_000))
+  with_relay(() => {
+    bench = sway(limited.replace("guess=30", "guess={guess}"), stall)
+    expect bench.told.map(told => told.stride.abs()).max() == top
+    for index, mode in bench.modes[bench.told[23].tick..][..60] {
+      expect mode
+        == if index < guess / 2 { "extend" } else if index < guess { "slow" } else { "hold" }
+    }
+
+    expect number_in(totals(), "guesses") == min(guess, 1)
+    expect totals().ends_with(" behind={bench.told[399].tick - 4000}")
+  })
+}
+
+test "a limited rig reaches both ends of its travel, and brakes for them" {
+  with_relay(() => {
+    var bench = Bench(limited)
+    for (target, wait) in [(100_000_000, 0), (-100_000_000, 100), (99_000_000, 100)] {
+      expect bench.step(target) <= 700
+      if wait > 0 { bench.play(wait) }
+    }
+  })
+}
+
+test "the lowest limit reaches every step" {
+  with_relay(() => {
+    var bench = Bench(
+      "start position=0 low=0 high=100 speed=500000000 rate=1000 step=1 guess=0 accel=1999999\n"
+    )
+    for target in [100, 0, 37, 37] { expect bench.step(target) <= 100 }
+  })
 }

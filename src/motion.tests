@@ -424,3 +424,15 @@ test "a limited rig keeps every promise, and arrives within README.md's bound" (
     waited = delay
   }
 }
+
+test "a low limit crosses the longest travel within 200,000 ticks" {
+  end = 100_000_000_000
+  limits = Limits { low: -end, high: end, max_per_tick: 1_000_000_000, max_change: 100 }
+  rig = Actuator.at(-end, limits) else panic("it's outside")
+  var motion = Motion(rig, Pace { step_ticks: 10, guess_ticks: 30 })
+  path = [-end, -end] + motion.go_to(end)
+  expect path.size <= 200_000 and path.last() == end
+  for at in 2..path.size {
+    expect (path[at] - 2 * path[at - 1] + path[at - 2]).abs() <= 100
+  }
+}
