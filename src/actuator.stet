@@ -52,12 +52,12 @@ pub type Actuator {
   claim @stride.abs() <= @limits.max_per_tick
   claim if @limits.max_change is some(limit) { @limits.can_stop(@position, @stride, limit) }
 
+pub type ActuatorAtRest = Actuator where it.stride == 0
+
 // Returns none if the rig says that it's outside its own travel.
-pub fn Actuator.at(position: Position, limits: Limits) -> Actuator? {
+pub fn Actuator.at(position: Position, limits: Limits) -> ActuatorAtRest? {
   claim (result is not none) == (limits.low <= position <= limits.high)
-  claim if result is some(actuator) {
-    actuator.position == position and actuator.stride == 0 and actuator.limits == limits
-  }
+  claim if result is some(actuator) { actuator.position == position and actuator.limits == limits }
 
   if limits.is_in_travel(position) { Actuator { limits, position } } else { none }
 }

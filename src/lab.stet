@@ -5,7 +5,7 @@ must only panic explicitly
 import clock
 import tasks
 import server/config
-import ./actuator { Actuator, Position }
+import ./actuator { Actuator, ActuatorAtRest, Position }
 import ./motion { Mode, Pace }
 import ./run { Force, Guess, Reading, RigFault, Run, StepRefusal }
 
@@ -87,9 +87,7 @@ pub fn new() -> Lab {
   Lab { latest_id: clock.random_id(max_first_id) }
 }
 
-pub fn Lab.start(edit self, actuator: Actuator, pace: Pace) -> RunId fails LabRefusal {
-  proved require actuator.stride == 0
-
+pub fn Lab.start(edit self, actuator: ActuatorAtRest, pace: Pace) -> RunId fails LabRefusal {
   // A second rig can't take over from the first.
   claim if old @live is not none { fails and identical(self, old self) }
 

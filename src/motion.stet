@@ -1,6 +1,6 @@
 // Chooses the rig's target for each tick. It moves to the model's target when there is one.
 // Otherwise it extends the recent curve, slows down and holds.
-import ./actuator { Actuator, Position, Speed }
+import ./actuator { Actuator, ActuatorAtRest, Position, Speed }
 import ./approach { Approach, Pass }
 import ./curve { Blend, StepTicks, Trend, Waypoint }
 
@@ -42,9 +42,9 @@ pub type Motion {
 }
   claim @guessed_ticks <= @pace.guess_ticks
   claim if @plan is some(plan) {
-    @actuator.limits.is_in_travel(plan.target()) and match plan {
+    @guessed_ticks == 0 and @actuator.limits.is_in_travel(plan.target()) and match plan {
       :blend(_) => @actuator.limits.max_change is none
-      :approach(path) => @actuator.limits.max_change == path.limit
+      :approach(path) => @actuator.limits.max_change == path.limit and @ticks_left <= path.ticks
     }
   }
 
@@ -56,9 +56,7 @@ pub type Motion {
 // The longest stride after which the rig can brake for `ticks`, and then hold.
 fn stoppable_stride(ticks: GuessTicks, limit: Speed) -> Int { (ticks + 1) * limit }
 
-pub fn Motion.new(actuator: Actuator, pace: Pace) -> Motion {
-  proved require actuator.stride == 0
-
+pub fn Motion.new(actuator: ActuatorAtRest, pace: Pace) -> Motion {
   Motion { actuator, pace, trend: Trend.at_rest(actuator.position) }
 }
 
@@ -166,6 +164,8 @@ pub fn Motion.tick(edit self) -> Mode {
 }
 
 fn Motion.follow(edit self, blend: Blend) -> Mode {
+  proved require @actuator.limits.max_change is none
+
   // A target in the travel is always reached: the plan runs out, and then the distance does.
   claim if result is :move and @actuator.limits.is_in_travel(blend.to.position) {
     @ticks_left < old @ticks_left
@@ -202,6 +202,7 @@ fn Motion.close_in(edit self, path: Approach) -> Mode {
 // Extends the curve for the first half of the allowed ticks, and slows evenly during the rest.
 fn Motion.guess(edit self) -> Mode {
   require @guessed_ticks < @pace.guess_ticks
+  proved require @plan is none and @actuator.limits.max_change is none
 
   limits = @actuator.limits
   is_extending = @guessed_ticks < @pace.guess_ticks / 2
@@ -229,6 +230,7 @@ fn Motion.guess(edit self) -> Mode {
 // The same guess in whole strides, which brakes as early as the limit on acceleration demands.
 fn Motion.guess_within(edit self, limit: Speed) -> Mode {
   require @guessed_ticks < @pace.guess_ticks
+  proved require @plan is none and @actuator.limits.max_change == limit
 
   (limits, last) = (@actuator.limits, @actuator.stride)
   is_extending = @guessed_ticks < @pace.guess_ticks / 2

@@ -1,6 +1,6 @@
 // The lines that clients send and are sent. README.md describes them.
 import server/listener { Connection }
-import ./actuator { Actuator, Limits, Position, Speed }
+import ./actuator { Actuator, ActuatorAtRest, Limits, Position, Speed }
 import ./curve { StepTicks }
 import ./lab { Briefing, RunId }
 import ./motion { GuessTicks, Mode, Pace }
@@ -40,7 +40,7 @@ pub spec fn declares(line: Str, actuator: Actuator, pace: Pace) -> Bool {
     and declared(words, "rate") is some(rate)
     and per_tick * rate <= speed < (per_tick + 1) * rate
     and match actuator.limits.max_change {
-      none => declared(words, "accel") is none
+      none => not words.any(word => word.cut('=').0 == "accel")
       some(limit) => declared(words, "accel") is some(accel)
         and limit * rate * rate <= accel < (limit + 1) * rate * rate
     }
@@ -48,23 +48,22 @@ pub spec fn declares(line: Str, actuator: Actuator, pace: Pace) -> Bool {
 
 // Reads the rig's declaration. Its fields may be in any order, but each has to be there once, apart
 // from `accel`, which may be left out.
-pub fn parse_start(line: Str) -> (Actuator, Pace)? {
-  claim if result is some((actuator, pace)) {
-    declares(line, actuator, pace) and actuator.stride == 0
-  }
+pub fn parse_start(line: Str) -> (ActuatorAtRest, Pace)? {
+  claim if result is some((actuator, pace)) { declares(line, actuator, pace) }
 
   words = line.words().list()
-  accel = field(words, "accel")
-  if words is not ["start", ..] or words.size != (if accel is none { 8 } else { 9 }) { return none }
+  has_accel = words.any(word => word.cut('=').0 == "accel")
+  if words is not ["start", ..] or words.size != (if has_accel { 9 } else { 8 }) { return none }
   ticks_per_second = try field(words, "rate")
   if ticks_per_second < 1 { return none }
   limits = Limits {
     low: try Position.of(try field(words, "low")),
     high: try Position.of(try field(words, "high")),
     max_per_tick: try speed_per_tick(try Speed.of(try field(words, "speed")), ticks_per_second),
-    max_change: match accel {
-      some(value) => try change_per_tick(try Speed.of(value), ticks_per_second)
-      none => none
+    max_change: if has_accel {
+      try change_per_tick(try Speed.of(try field(words, "accel")), ticks_per_second)
+    } else {
+      none
     },
   }
 
@@ -77,7 +76,7 @@ pub fn parse_start(line: Str) -> (Actuator, Pace)? {
 }
 
 fn field(words: [Str], name: Str) -> Int? {
-  claim result == declared(words, name)
+  claim if result is some(value) { declared(words, name) == value }
 
   for word in words {
     (key, value) = word.cut('=')

@@ -1,6 +1,6 @@
 // One run of the rig. It numbers the rig's ticks and the model's steps, and pairs each step with
 // the force of the tick that reached its target.
-import ./actuator { Actuator, Position, Stride }
+import ./actuator { ActuatorAtRest, Position, Stride }
 import ./motion { Mode, Motion, Pace }
 import ./paged_list { PagedList }
 
@@ -230,8 +230,7 @@ pub spec fn Run.continues(self, earlier: Run) -> Bool {
     and (@ticks > earlier.ticks or @motion.position() == earlier.motion.position())
 }
 
-pub fn Run.new(actuator: Actuator, pace: Pace) -> Run {
-  proved require actuator.stride == 0
+pub fn Run.new(actuator: ActuatorAtRest, pace: Pace) -> Run {
   claim result.motion.actuator == actuator and result.motion.pace == pace
 
   Run { motion: Motion(actuator, pace), origin: proof_only(actuator.position) }

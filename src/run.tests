@@ -1,4 +1,4 @@
-import ./actuator { Limits, Speed }
+import ./actuator { Actuator, Limits, Speed }
 
 const limits = Limits { low: -5000, high: 8000, max_per_tick: 500 }
 

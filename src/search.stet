@@ -2,9 +2,8 @@
 
 pub type Candidate = Int where -1_000_000_000_000 <= it <= 1_000_000_000_000
 
-// The number nearest to `wanted` that's acceptable, on the way from there to `fallback`. If
-// `wanted` isn't acceptable, all those beyond the first that is should be too. `fallback` is never
-// tested.
+// The first acceptable number on the way from `wanted` to `fallback`, or else `fallback`. Unless
+// `wanted` is acceptable, those that are should all be at the far end.
 pub fn nearest(
   wanted: Candidate,
   fallback: Candidate,
@@ -14,10 +13,10 @@ pub fn nearest(
   claim result == fallback or is_acceptable(result)
   claim if is_acceptable(wanted) { result == wanted }
 
-  if wanted == fallback or is_acceptable(wanted) { return wanted }
+  if is_acceptable(wanted) { return wanted }
   var refused = wanted, found = fallback
   while (found - refused).abs() > 1 {
-    invariant wanted <= refused < found <= fallback or fallback <= found < refused <= wanted
+    invariant wanted <= refused <= found <= fallback or fallback <= found <= refused <= wanted
     invariant found == fallback or is_acceptable(found)
 
     middle = (found + refused) / 2
