@@ -1,6 +1,6 @@
 // Chooses the rig's target for each tick. It moves to the model's target when there is one.
 // Otherwise it extends the recent curve, slows down and holds.
-import ./actuator { Actuator, ActuatorAtRest, Position, Speed }
+import ./actuator { Actuator, ActuatorAtRest, Position, Speed, Stride }
 import ./approach { Approach, Pass }
 import ./curve { Blend, StepTicks, Trend, Waypoint }
 
@@ -235,23 +235,25 @@ fn Motion.guess_within(edit self, limit: Speed) -> Mode {
   (limits, last) = (@actuator.limits, @actuator.stride)
   is_extending = @guessed_ticks < @pace.guess_ticks / 2
   ticks_to_hold = @pace.guess_ticks - @guessed_ticks
-
-  // Slowing evenly for this many ticks would just reach the end of the travel.
-  room = if last > 0 { limits.high - @position() } else { @position() - limits.low }
-  ticks_to_end = if last == 0 { ticks_to_hold } else { 2 * room / last.abs() }
-
-  // To slow early for that end would make the rig late for a step that may still come in time.
-  is_on_course =
-    @guessed_ticks < @pace.step_ticks and limits.is_in_travel(@trend.predicted_target())
-  stride = if is_extending and (is_on_course or ticks_to_end >= @pace.guess_ticks / 2) {
+  stride = if is_extending {
     @trend.stride(@guessed_ticks + 1, limits, @pace.step_ticks)
   } else {
-    ticks = min(ticks_to_hold, ticks_to_end)
-    last * ticks / (ticks + 1)
+    slowed(last, ticks_to_hold)
   }
 
-  top = stoppable_stride(ticks_to_hold - 1, limit)
+  // It eases up to an end of the travel, over about as many ticks as it takes to slow. But that
+  // would make the rig late for a step that may still come in time, and inside the travel.
+  var top = stoppable_stride(ticks_to_hold - 1, limit)
+  if @guessed_ticks >= @pace.step_ticks or not limits.is_in_travel(@trend.predicted_target()) {
+    room = if stride > 0 { limits.high - @position() } else { @position() - limits.low }
+    ticks_to_end = 2 * room / max(last.abs(), 1)
+    top = min(top, max(room / (1 + @pace.guess_ticks / 4), slowed(last, ticks_to_end).abs()))
+  }
+
   @actuator.move_toward(@position() + stride.clamp(-top, top))
   @guessed_ticks += 1
   if is_extending { :extend } else { :slow }
 }
+
+// The stride that follows this one when the rig slows evenly for `ticks`, and then stands still.
+fn slowed(stride: Stride, ticks: Size) -> Stride { Stride(i128(stride) * ticks / (ticks + 1)) }

@@ -358,6 +358,30 @@ test "a guess eases up to the end of the travel, however high the limit" {
   expect speed == 0
 }
 
+test "a slow guess doesn't lurch as it nears the end of the travel" {
+  limits = Limits { low: -40_000, high: 40_000, max_per_tick: 5000, max_change: 1_000_000 }
+  var motion = motion_at_zero(limits, 10, 1000)
+  for step in 1..=3 { _ = motion.go_to(step * 1000) }
+  path = [2900, 3000] + motion.ticks(1001).map(tick => tick.1)
+  for at in 2..path.size {
+    expect (path[at] - 2 * path[at - 1] + path[at - 2]).abs() <= 1
+  }
+}
+
+test "a sway that fills the travel is followed gently, however high the limit" {
+  max_change = each(10_000, 1_000_000_000_000)
+  var motion = motion_at_zero(Limits { ..roomy, low: 0, high: 40_000_000, max_change }, 10, 30)
+  var path: List<Int> = [0, 0]
+  for step in 1..=200 {
+    path.append(motion.go_to(20_000_000 - sway(10 * step + 250)))
+  }
+
+  expect path.size == 2002
+  for at in 2..path.size {
+    expect (path[at] - 2 * path[at - 1] + path[at - 2]).abs() <= 2000
+  }
+}
+
 test "a limited rig keeps time on a sway, even if every step comes with one tick left" {
   (delay, limit) = (each(0..=9), each(10_000, 1_000_000))
   var motion = limited(limit, 10, 30)
