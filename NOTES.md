@@ -29,7 +29,7 @@
 - The rig may turn back before it arrives. A damper's force depends on its speed, so the rig passes each target at the velocity of the model's curve. If a guess has stopped near the target or beyond it, the rig backs up for a run at it. A model that jumps and then stands still is overshot, inside the travel.
 - A guess has no limit on distance but the travel and the speed. With `step=10`, after one step of 1 mm from rest, the rig holds at 2.4 mm with `guess=10`, and at 19 mm with `guess=100`. A model can't say that it has finished, so this happens after its last step too, and isn't reported.
 - Without `accel`, up to half a step of guessed ticks count toward the step, so it still arrives on schedule. After a longer guess, it takes as many ticks to blend back as were guessed. That lost time isn't made up, and nor is any that's spent holding.
-- A guess follows its parabola for one step at most, and then a straight line. Without `accel`, it takes at least a step to turn round from the top speed, however sharp the parabola. Near an end of the travel it slows early. With `accel`, it does that only as the limit demands while the step isn't yet due and the parabola's next target is inside the travel.
+- A guess follows its parabola for one step at most, and then a straight line. Without `accel`, it takes at least a step to turn round from the top speed, however sharp the parabola. Near an end of the travel it slows early. With `accel`, that waits until the step is due, unless the limit demands it or the parabola's next target is outside the travel.
 - With `guess=0` there's no time to slow down, so the rig stops dead when the model is late. With `accel`, it passes each target slowly enough for that.
 - The rig holds until the first step, which is never late.
 - If the rig is lost before a step is measured, the model gets `error run_ended` in place of the force. That step is still in the report if it was guessed. Guesses after the model's last step belong to no step, and aren't reported.
