@@ -16,6 +16,7 @@ pub fn nearest(
   if is_acceptable(wanted) { return wanted }
   var refused = wanted, found = fallback
   while (found - refused).abs() > 1 {
+    // These hold for any test, so the claims don't rest on the order of what it accepts.
     invariant wanted <= refused <= found <= fallback or fallback <= found <= refused <= wanted
     invariant found == fallback or is_acceptable(found)
 
