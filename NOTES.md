@@ -1,8 +1,7 @@
 # Notes
 
 ## Open questions
-- With `accel`, which gives way when the rig can be on time, or pass at the curve's velocity, but not both? With one tick left, the stride is whatever reaches the target, and to insist on the exact one would make the rig back up. For now the stride may be off by a tenth of the curve's recent speed, plus 1 nm, if that makes the step arrive when it's due or more than halves the ticks to get there. Otherwise the step waits for the exact stride.
-- With `accel`, should a rig that's behind use all of its limit? For now it does, to arrive as soon as it can. So after a stall, a high limit means a sharp move, even on a gentle curve.
+- With `accel`, may a stop arrive while the rig is still moving, if that keeps it on time? For now it may not. Its `stride` is always 0, so that its force is measured at rest, and a step that follows at once starts from rest, as a run's first does. So the rig is at the target a tick before `arrive`, which can put a stop one tick further behind.
 
 ## Rules that must always hold
 1. The rig is never sent a target outside the travel that it declared.
@@ -17,6 +16,8 @@
 10. The live run loses no force and no line of its report, and its rig gets every tick's target, while old runs are forgotten.
 11. A rig that declares `accel` is never asked for more, whatever the model sends and however late. That never costs it any of the rules above.
 12. With `accel`, no step arrives before it's due, and `stride` and `behind` agree with the targets that the rig was sent.
+13. Once a stop has arrived, the rig's target doesn't change until the model sends another step.
+14. A run with no `stop` gets exactly the targets and lines that it did before there were stops.
 
 ## Other rules
 - The rig allows the number of guessed ticks, when it declares its travel and speed. The ticks spent slowing down count toward that number.
@@ -24,14 +25,18 @@
 - A step that can't be reached in time at the declared speed and acceleration takes more ticks, which the model can see from the tick that comes with each force.
 - Without `accel`, the rig doesn't catch up after a hold, since that would drive the damper well above the model's speed. So with `step=10 guess=2`, a step that's 5 ticks late arrives 3 ticks behind schedule.
 - Without `accel`, changes of speed are spread over part of a step. With it, each move uses the least acceleration that arrives at its tick, in whole nanometers.
+- With `accel`, a rig that's behind uses all of its limit, to arrive as soon as it can. So after a stall, a high limit means a sharp move, even on a gentle curve.
 - With `accel`, held ticks count toward a step as guessed ones do, so the rig may go well above the model's speed between targets to arrive when it's due.
 - With `accel`, the curve's velocity at a target is the stride that the parabola through the last three targets has in the tick that ends there. Near an end of the travel, the rig passes more slowly if it has no room to run up to that, as it does if it has no room to stop.
-- The rig may turn back before it arrives. A damper's force depends on its speed, so the rig passes each target at the velocity of the model's curve. If a guess has stopped near the target or beyond it, the rig backs up for a run at it. A model that jumps and then stands still is overshot, inside the travel.
-- A guess has no limit on distance but the travel and the speed. With `step=10`, after one step of 1 mm from rest, the rig holds at 2.4 mm with `guess=10`, and at 19 mm with `guess=100`. A model can't say that it has finished, so this happens after its last step too, and isn't reported.
+- The rig may turn back before it arrives. A damper's force depends on its speed, so the rig passes each target but a stop's at the velocity of the model's curve. If a guess has stopped near the target or beyond it, the rig backs up for a run at it. A model that jumps and then stands still is overshot, inside the travel, unless the jump is a stop.
+- The rig slows for a stop, and goes straight there if it was holding. If it was moving, it may first speed up to keep to the schedule, or go past a target that's near and come back.
+- The step after a stop is like the first of a run that started there, apart from its number. The curve forgets the earlier targets.
+- A repeated step has to match in `stop` as well as in its target.
+- A guess has no limit on distance but the travel and the speed. With `step=10`, after one step of 1 mm from rest, the rig holds at 2.4 mm with `guess=10`, and at 19 mm with `guess=100`. This happens after the model's last step too, unless that's a stop, and isn't reported.
 - Without `accel`, up to half a step of guessed ticks count toward the step, so it still arrives on schedule. After a longer guess, it takes as many ticks to blend back as were guessed. That lost time isn't made up, and nor is any that's spent holding.
 - A guess follows its parabola for one step at most, and then a straight line. Without `accel`, it takes at least a step to turn round from the top speed, however sharp the parabola. Near an end of the travel it slows early. With `accel`, that waits until the step is due, unless the limit demands it or the parabola's next target is outside the travel.
 - With `guess=0` there's no time to slow down, so the rig stops dead when the model is late. With `accel`, it passes each target slowly enough for that.
-- The rig holds until the first step, which is never late.
+- The rig holds until the first step, and from a stop until the next. Neither of those steps is ever late.
 - If the rig is lost before a step is measured, the model gets `error run_ended` in place of the force. That step is still in the report if it was guessed. Guesses after the model's last step belong to no step, and aren't reported.
 - A rig or an observer that's silent for 60 seconds is dropped. A model may be silent for any time, but one that closes its sending side counts as gone.
 - Several connections may sign in as the model. The first target that's accepted for a step stands.
