@@ -13,7 +13,7 @@ import ./run { Force, Guess, Reading, RigFault, Run, StepRefusal }
 pub const changed = tasks.Notify.new()
 
 const max_past_runs = 16
-const bytes_per_step = 64
+const bytes_per_step = 56
 const bytes_per_timing = 16
 
 // This leaves room for 10^14 runs before an ID has more than 15 digits.

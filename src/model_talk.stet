@@ -85,7 +85,7 @@ fn take_step(edit connection: Connection, id: RunId, number: Size, target: Int) 
       bytes.starts_with("error ")
     } else {
       last Shared.step(id, number) returned found and match found {
-        some(reading) => bytes == protocol.force_line(reading.step, reading.timing).bytes
+        some(reading) => bytes == protocol.force_line(number, reading.step, reading.timing).bytes
         none => bytes == "error run_ended\n".bytes
           and (Shared.is_live(id) returned false or Shared.step(id, number) returned some(_))
       }
@@ -95,7 +95,7 @@ fn take_step(edit connection: Connection, id: RunId, number: Size, target: Int) 
   Shared.request(id, number, target) catch refusal { return connection.send("error {refusal}\n") }
   wait_until(edit connection, () => Shared.step(id, number) is not none or not Shared.is_live(id))
   reading = Shared.step(id, number) else return connection.send("error run_ended\n")
-  connection.send(protocol.force_line(reading.step, reading.timing))
+  connection.send(protocol.force_line(number, reading.step, reading.timing))
 }
 
 // Fails if the model hangs up or the relay shuts down first.

@@ -164,11 +164,11 @@ pub fn briefing_line(briefing: Briefing) -> Text {
   "run {id} next={next_step} {travel} step={pace.step_ticks} guess={pace.guess_ticks}\n"
 }
 
-pub fn force_line(step: Step, timing: Timing?) -> Text {
+pub fn force_line(number: Size, step: Step, timing: Timing?) -> Text {
   spec figures = "{delay_fields(step.delay)}{timing_fields(timing)}"
-  claim result == "force {step.number} {step.force} tick={step.tick} {figures}\n"
+  claim result == "force {number} {step.force} tick={step.tick} {figures}\n"
 
-  start = "force {step.number} {step.force} tick={step.tick}"
+  start = "force {number} {step.force} tick={step.tick}"
   "{start} {delay_fields(step.delay)}{timing_fields(timing)}\n"
 }
 

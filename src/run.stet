@@ -18,8 +18,8 @@ pub data Delay {
 // The difference between a target and a prediction, which may lie far outside the travel.
 pub type Offset = Int where -800_000_000_000 <= it <= 800_000_000_000
 
-// A step that has its force, which the rig measured at `tick`.
-pub data Step { number: Size, target: Position, tick: Size, force: Force, delay: Delay }
+// A step that has its force, which the rig measured at `tick`. Its number is its place in the run.
+pub data Step { target: Position, tick: Size, force: Force, delay: Delay }
 
 // How the rig reached a step: its stride in that tick, and how many ticks after the step was due.
 pub data Timing { stride: Stride, behind: Size }
@@ -93,9 +93,8 @@ pub type Run {
   claim every method { @continues(old self) }
 
   // Each step has one force, which was measured when the rig was commanded to that step's target.
-  claim every index, step in @steps.items {
-    step.number == index + 1
-      and 1 <= step.tick <= @measured_ticks
+  claim every step in @steps.items {
+    1 <= step.tick <= @measured_ticks
       and @targets.get(step.tick - 1) == step.target
       and @modes.get(step.tick - 1) == :arrive
       and @forces.get(step.tick - 1) == step.force
@@ -289,7 +288,7 @@ pub fn Run.measure(edit self, tick: Size, force: Force) -> Bool {
   claim succeeds == (tick == old @measured_ticks + 1 and tick <= @ticks)
   claim if succeeds { @forces == old @forces + [force] }
   claim if succeeds and old @open_step is some(open) and open.arrival == tick {
-    step = Step { number: old @steps.size + 1, target: open.target, tick, force, delay: open.delay }
+    step = Step { target: open.target, tick, force, delay: open.delay }
     result and @steps.items == old @steps.items + [step] and @open_step is none
   } else {
     identical(@steps, old @steps) and @open_step == old @open_step
@@ -305,7 +304,7 @@ pub fn Run.measure(edit self, tick: Size, force: Force) -> Bool {
     @total_behind += tick - open.due
   }
 
-  @steps.push(Step { number: @steps.size + 1, target: open.target, tick, force, delay: open.delay })
+  @steps.push(Step { target: open.target, tick, force, delay: open.delay })
   @open_step = none
   true
 }
@@ -346,7 +345,7 @@ pub fn Run.request(edit self, number: Size, target: Int) {
 // Returns the step once it has its force.
 pub fn Run.step(self, number: Size) -> Step? {
   claim (result is not none) == (1 <= number <= @steps.size)
-  claim if result is some(step) { step.number == number and @steps.items.has(step) }
+  claim result == @steps.items.get(number - 1)
 
   @steps.get(number - 1)
 }

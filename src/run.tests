@@ -34,7 +34,7 @@ test "a step gets the force of the tick that arrived, even if that's reported la
   expect run.step(1) is none
   expect run.measure(4, -7)
   expect not run.measure(5, 99)
-  expect run.step_list() == [Step { number: 1, target: 160, tick: 4, force: -7, delay: Delay {} }]
+  expect run.step_list() == [Step { target: 160, tick: 4, force: -7, delay: Delay {} }]
 }
 
 test "a guess that happens to pass the target doesn't supply the force" {
@@ -48,7 +48,7 @@ test "a guess that happens to pass the target doesn't supply the force" {
   run.request(4, 1690)
   run.play(6)
   delay = Delay { guessed_ticks: 6, held_ticks: 3, error: 2560 - 1690, gap: 2700 - 1690 }
-  expect run.step(4) == Step { number: 4, target: 1690, tick: 27, force: 2700, delay }
+  expect run.step(4) == Step { target: 1690, tick: 27, force: 2700, delay }
 }
 
 test "a late step isn't guessed if the rig allows no guessing" {
