@@ -149,7 +149,7 @@ pub fn Approach.next_stride(self, rig: Actuator, ticks_left: Ticks) -> Int {
 // rest on the plan's arithmetic.
 pub fn creep(edit rig: Actuator, target: Position, limit: Speed) {
   proved require rig.limits.max_change == limit and rig.limits.is_in_travel(target)
-  claim (rig.position == target and rig.stride.abs() <= limit)
+  claim (rig.position == target and rig.stride == 0)
     or ticks_to_creep(rig, target, limit) < ticks_to_creep(old rig, target, limit)
 
   top = if is_creeping(rig, target, limit) { min(limit, rig.limits.max_per_tick) } else { 0 }
@@ -157,6 +157,7 @@ pub fn creep(edit rig: Actuator, target: Position, limit: Speed) {
 }
 
 fn is_creeping(rig: Actuator, target: Position, limit: Speed) -> Bool {
+  if target == rig.position { return rig.stride.abs() <= limit }
   if target > rig.position { 0 <= rig.stride <= limit } else { -limit <= rig.stride <= 0 }
 }
 

@@ -1,5 +1,5 @@
 // Chooses the rig's target for each tick. It moves to the model's target when there is one.
-// Otherwise it extends the recent curve, slows down and holds.
+// Otherwise it extends the recent curve, slows down and holds. After a stop, it just holds.
 import ./actuator { Actuator, ActuatorAtRest, Position, Speed, Stride }
 import ./approach { Approach, Pass }
 import ./curve { Blend, StepTicks, Trend, Waypoint }
@@ -32,6 +32,7 @@ pub type Motion {
   pub readonly actuator: Actuator,
   pub readonly pace: Pace,
   pub readonly trend: Trend,
+  pub readonly is_stop: Bool = false,          // whether the model's latest target is a stop
   pub readonly guessed_ticks: GuessTicks = 0,  // since the model's latest target came
   pub readonly ticks_left: Size = 0,           // of the plan
   plan: Plan? = none,                          // none while the model is awaited
@@ -51,6 +52,12 @@ pub type Motion {
   // While the model is awaited, the rig can stand still by the time that its guessed ticks run out.
   claim if @plan is none and @actuator.limits.max_change is some(limit) {
     @actuator.stride.abs() <= stoppable_stride(@pace.guess_ticks - @guessed_ticks, limit)
+  }
+
+  // Nothing is guessed after a stop. With a limit on acceleration, the rig is at rest there.
+  claim if @is_stop {
+    @guessed_ticks == 0
+      and if @plan is none and @actuator.limits.max_change is not none { @actuator.stride == 0 }
   }
 
 // The longest stride after which the rig can brake for `ticks`, and then hold.
@@ -98,21 +105,24 @@ pub spec fn Motion.max_ticks_per_move(self) -> Int {
 
 // Sets off for the model's next target, from wherever the rig is and at the velocity that it has.
 // `held_ticks` is how long it has held since the last one.
-pub fn Motion.head_for(edit self, target: Position, held_ticks: Size = 0) {
+pub fn Motion.head_for(edit self, target: Position, held_ticks: Size = 0, is_stop: Bool = false) {
   proved require @actuator.limits.is_in_travel(target)
   claim @destination() == target and @max_ticks_to_go() <= @max_ticks_per_move()
-  claim @actuator == old @actuator and @pace == old @pace
+  claim @actuator == old @actuator and @pace == old @pace and @is_stop == is_stop
   claim if @actuator.limits.max_change is not none {
     @ticks_left >= @pace.step_ticks - old @guessed_ticks - held_ticks
   }
 
   limits = @actuator.limits
-  @trend = @trend.followed_by(target)
+  @is_stop = is_stop
+
+  // A curve that's at rest has no velocity to pass at, and forgets the earlier targets.
+  @trend = if is_stop { Trend.at_rest(target) } else { @trend.followed_by(target) }
   if limits.max_change is some(limit) {
     pass = Pass {
       target,
       stride: @trend.stride(0, limits, @pace.step_ticks),
-      tolerance: @trend.stride_tolerance(@pace.step_ticks),
+      tolerance: if is_stop { 0 } else { @trend.stride_tolerance(@pace.step_ticks) },
       most: min(stoppable_stride(@pace.guess_ticks, limit), limits.max_per_tick),
     }
 
@@ -149,12 +159,14 @@ pub fn Motion.tick(edit self) -> Mode {
   claim if result is :move { @max_ticks_to_go() < (old self).max_ticks_to_go() }
   claim @guessed_ticks == old @guessed_ticks + if result.is_guess { 1 } else { 0 }
   claim if result is :hold {
-    @position() == (old self).position() and @guessed_ticks == @pace.guess_ticks
+    @position() == (old self).position() and (@is_stop or @guessed_ticks == @pace.guess_ticks)
   }
+
+  claim @is_stop == old @is_stop and if @is_stop { not result.is_guess }
 
   if @plan is some(:blend(blend)) { return @follow(blend) }
   if @plan is some(:approach(path)) { return @close_in(path) }
-  if @guessed_ticks < @pace.guess_ticks {
+  if not @is_stop and @guessed_ticks < @pace.guess_ticks {
     return if @actuator.limits.max_change is some(limit) { @guess_within(limit) } else { @guess() }
   }
 
@@ -193,7 +205,8 @@ fn Motion.close_in(edit self, path: Approach) -> Mode {
     approach.creep(edit @actuator, path.target, path.limit)
   }
 
-  can_stop = @actuator.stride.abs() <= stoppable_stride(@pace.guess_ticks, path.limit)
+  top = if @is_stop { 0 } else { stoppable_stride(@pace.guess_ticks, path.limit) }
+  can_stop = @actuator.stride.abs() <= top
   if @ticks_left > 0 or @position() != path.target or not can_stop { return :move }
   @plan = none
   :arrive
@@ -202,7 +215,7 @@ fn Motion.close_in(edit self, path: Approach) -> Mode {
 // Extends the curve for the first half of the allowed ticks, and slows evenly during the rest.
 fn Motion.guess(edit self) -> Mode {
   require @guessed_ticks < @pace.guess_ticks
-  proved require @plan is none and @actuator.limits.max_change is none
+  proved require @plan is none and not @is_stop and @actuator.limits.max_change is none
 
   limits = @actuator.limits
   is_extending = @guessed_ticks < @pace.guess_ticks / 2
@@ -230,7 +243,7 @@ fn Motion.guess(edit self) -> Mode {
 // The same guess in whole strides, which brakes as early as the limit on acceleration demands.
 fn Motion.guess_within(edit self, limit: Speed) -> Mode {
   require @guessed_ticks < @pace.guess_ticks
-  proved require @plan is none and @actuator.limits.max_change == limit
+  proved require @plan is none and not @is_stop and @actuator.limits.max_change == limit
 
   (limits, last) = (@actuator.limits, @actuator.stride)
   is_extending = @guessed_ticks < @pace.guess_ticks / 2

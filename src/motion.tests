@@ -18,8 +18,8 @@ fn Motion.ticks(edit self, count: Int) -> List<(Mode, Int)> {
 }
 
 // Returns each position on the way to the target.
-fn Motion.go_to(edit self, target: Position) -> List<Int> {
-  @head_for(target)
+fn Motion.go_to(edit self, target: Position, is_stop: Bool = false) -> List<Int> {
+  @head_for(target, is_stop: is_stop)
   var positions = List<Int>()
   while @destination() is not none {
     _ = @tick()
@@ -143,8 +143,8 @@ test "the speed never jumps, wherever the targets are and however late they come
   }
 }
 
-// Each step is a target and how many ticks the next one is late by.
-fn expect_smooth(limits: Limits, pace: Pace, steps: [(Position, Size)]) {
+// Each step is a target and how many ticks the next one is late by. `stops` says which are stops.
+fn expect_smooth(limits: Limits, pace: Pace, steps: [(Position, Size)], stops: [Bool] = []) {
   // At worst, the rig goes from full speed one way to full speed the other in a quarter of a step,
   // or from full speed to a stop in half of the guess. Rounding adds 2 nm.
   top = limits.max_per_tick
@@ -153,8 +153,8 @@ fn expect_smooth(limits: Limits, pace: Pace, steps: [(Position, Size)]) {
 
   var motion = motion_at_zero(limits, pace.step_ticks, pace.guess_ticks)
   var position = 0, velocity = 0, was_slowing = false
-  for (target, delay) in steps {
-    moves = motion.go_to(target).map(next => (Mode.move, next))
+  for index, (target, delay) in steps {
+    moves = motion.go_to(target, stops.get(index) == true).map(next => (Mode.move, next))
     for (mode, next) in moves + motion.ticks(delay) {
       // Half of a tick's change of speed only shows in the next tick's distance.
       limit = if was_slowing or mode is :slow | :hold { stop_limit } else { move_limit }
@@ -208,11 +208,13 @@ test "changes of speed are spread out at any pace" (
   guess_ticks: AnyTicks,
   reach: Reach,
   max_per_tick: TopSpeed,
+  stops: [Bool],
 ) {
   expect_smooth(
     Limits { low: -30 * reach, high: 30 * reach, max_per_tick },
     Pace { step_ticks: 1 + extra_step_ticks, guess_ticks },
     steps.map(((target, delay)) => (Position(target * reach), Size(delay))),
+    stops,
   )
 }
 
@@ -242,10 +244,10 @@ test "changes of speed are spread out at the slowest pace, over the longest trav
 }
 
 // In a short travel the rig never nears its top speed, so even a dead stop passes `expect_smooth`.
-fn expect_as_planned(limits: Limits, pace: Pace, steps: [(Position, Size)]) {
+fn expect_as_planned(limits: Limits, pace: Pace, steps: [(Position, Size)], stops: [Bool] = []) {
   var motion = motion_at_zero(limits, pace.step_ticks, pace.guess_ticks)
-  for (target, delay) in steps {
-    motion.head_for(target)
+  for index, (target, delay) in steps {
+    motion.head_for(target, is_stop: stops.get(index) == true)
     some(:blend(plan)) = motion.plan else panic("it has just set off")
     for ticks_left in reverse 0..plan.ticks {
       (previous, planned) = (motion.position(), plan.at(ticks_left).0)
@@ -266,11 +268,13 @@ test "a move is never cut short by the end of the travel or the speed limit" (
   guess_ticks: AnyTicks,
   reach: Reach,
   max_per_tick: TopSpeed,
+  stops: [Bool],
 ) {
   expect_as_planned(
     Limits { low: -30 * reach, high: 30 * reach, max_per_tick },
     Pace { step_ticks: 1 + extra_step_ticks, guess_ticks },
     steps.map(((target, delay)) => (Position(target * reach), Size(delay))),
+    stops,
   )
 }
 
@@ -414,13 +418,15 @@ test "a limited rig keeps every promise, and arrives within README.md's bound" (
   reach: Reach,
   max_per_tick: TopSpeed,
   limit: AnyLimit,
+  stops: [Bool],
 ) {
   (end, step_ticks) = (30 * reach, 1 + extra_step_ticks)
   limits = Limits { low: -end, high: end, max_per_tick, max_change: limit }
   bound = F64(2 * end) / F64(max_per_tick) + 4.0 * (F64(2 * end) / F64(limit)).sqrt() + 9.0
   var motion = motion_at_zero(limits, step_ticks, guess_ticks), path: List<Int> = [0, 0], waited = 0
-  for (target, delay) in steps.first_items(12) {
-    motion.head_for(target * reach, waited - motion.guessed_ticks)
+  for at, (target, delay) in steps.first_items(12) {
+    is_stop = stops.get(at) == true
+    motion.head_for(target * reach, waited - motion.guessed_ticks, is_stop)
     ticks = motion.ticks_left
     expect waited + ticks >= step_ticks and (ticks <= step_ticks or F64(ticks) <= bound)
     for index, (mode, position) in motion.ticks(ticks + delay) {
@@ -428,6 +434,7 @@ test "a limited rig keeps every promise, and arrives within README.md's bound" (
       expect mode == match late {
         _ if late < 0 => :move
         0 => :arrive
+        _ if is_stop => :hold
         _ if late <= guess_ticks / 2 => :extend
         _ if late <= guess_ticks => :slow
         else => :hold
@@ -441,11 +448,11 @@ test "a limited rig keeps every promise, and arrives within README.md's bound" (
         expect (position - previous).abs() <= (previous - earlier).abs()
       }
 
-      if mode is :hold { expect position == previous }
+      if mode is :hold or (is_stop and mode is :arrive) { expect position == previous }
       path.push(position)
     }
 
-    waited = delay
+    waited = if is_stop { 0 } else { delay }
   }
 }
 
@@ -458,5 +465,72 @@ test "a low limit crosses the longest travel within 200,000 ticks" {
   expect path.size <= 200_000 and path.last() == end
   for at in 2..path.size {
     expect (path[at] - 2 * path[at - 1] + path[at - 2]).abs() <= 100
+  }
+}
+
+// The rest is about stops, with and without a limit on acceleration.
+test "the rig slows for a stop, and holds there" {
+  var motion = on_a_parabola(6)
+  expect motion.go_to(2560, is_stop: true) == [1730, 2120, 2450, 2560]
+  expect motion.ticks(100).all(tick => tick == (:hold, 2560))
+}
+
+test "a limited rig is at rest when a stop arrives, even if that makes it late" {
+  var motion = limited(1_000_000, 10, 30)
+  for step in 1..=4 { _ = motion.go_to(1000 * step) }
+  _ = motion.ticks(9)
+  expect motion.go_to(5000, is_stop: true) == [5000, 5000]
+}
+
+test "a limited rig doesn't even arrive at a stop with a stride of 1 nm" {
+  var motion = limited(100, 1, 0)
+  expect motion.go_to(1, is_stop: true) == [1, 1]
+}
+
+test "if a stop's plan ever runs out short of its target, the rig still comes to rest there" {
+  target = each(250, -250)
+  var motion = limited(100, 10, 6)
+  motion.head_for(target, is_stop: true)
+  motion.ticks_left = 0
+  expect motion.strides(5).map(((mode, stride)) => (mode, stride.abs()))
+    == [(:move, 100), (:move, 100), (:move, 50), (:arrive, 0), (:hold, 0)]
+}
+
+fn Motion.expect_straight_to_stop(edit self, target: Position) {
+  path = [@position()] + @go_to(target, is_stop: true)
+  expect path.last() == target and (path.is_sorted() or path.reversed().is_sorted())
+}
+
+test "a rig that was holding goes straight to a stop, however it came to hold" (
+  steps: [(Near, Bool)],
+  extra_step_ticks: FewTicks,
+  guess_ticks: FewTicks,
+  reach: Reach,
+  max_per_tick: TopSpeed,
+  limit: AnyLimit?,
+) {
+  limits = Limits { low: -30 * reach, high: 30 * reach, max_per_tick, max_change: limit }
+  var motion = motion_at_zero(limits, 1 + extra_step_ticks, guess_ticks)
+  for (target, is_stop) in steps.first_items(12) {
+    if is_stop {
+      motion.expect_straight_to_stop(target * reach)
+    } else {
+      _ = motion.go_to(target * reach)
+    }
+
+    while motion.tick() is not :hold {}
+  }
+}
+
+test "rounding never takes a rig past a stop, or back from it" {
+  max_change: Speed? = each(none, 1, 2, 7, 1000)
+  (max_per_tick, end) = (each(1, 3, 1000), 100_000_000_000)
+  rig = Actuator.at(end - 100, Limits { low: -end, high: end, max_per_tick, max_change })
+    else panic("it's outside")
+  for step_ticks in 1..=20 {
+    for distance in -100..=100 {
+      var motion = Motion(rig, Pace { step_ticks, guess_ticks: 3 })
+      motion.expect_straight_to_stop(rig.position + distance)
+    }
   }
 }
