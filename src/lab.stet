@@ -13,7 +13,7 @@ import ./run { Force, Guess, Reading, RigFault, Run, StepRefusal }
 pub const changed = tasks.Notify.new()
 
 const max_past_runs = 16
-const bytes_per_step = 56
+const bytes_per_step = 64
 const bytes_per_timing = 16
 
 // This leaves room for 10^14 runs before an ID has more than 15 digits.
@@ -209,14 +209,15 @@ pub fn Lab.briefing(self, wanted: RunId?) -> Briefing? {
   }
 }
 
-pub fn Lab.request(edit self, id: RunId, number: Size, target: Int) fails LabRefusal | StepRefusal {
+pub fn Lab.request(edit self, id: RunId, number: Size, target: Int, is_stop: Bool = false)
+    fails LabRefusal | StepRefusal {
   claim never panics
 
   // A repeated step is accepted for as long as its run is kept, however short memory is. Nothing
   // but a lack of memory refuses the live run's next step, if it's inside the travel. Any other
   // step is refused and changes nothing, so one that was meant for an earlier run never moves the
   // rig.
-  claim if (old self).run_with(id) is some(run) and run.target_of(number) == target {
+  claim if (old self).run_with(id) is some(run) and run.request_of(number) == (target, is_stop) {
     succeeds and identical(self, old self)
   } else if id == old @latest_id
       and old @live is some(run)
@@ -225,7 +226,7 @@ pub fn Lab.request(edit self, id: RunId, number: Size, target: Int) fails LabRef
       and run.motion.actuator.limits.is_in_travel(target) {
     if succeeds {
       @live is some(later)
-        and later.target_of(number) == target
+        and later.request_of(number) == (target, is_stop)
         and later.ticks == run.ticks
         and later.measured_ticks == run.measured_ticks
     } else {
@@ -247,7 +248,7 @@ pub fn Lab.request(edit self, id: RunId, number: Size, target: Int) fails LabRef
   claim old @past.size - @past.size
     <= config.has_memory_for_growth.calls.count(call => call.result == false)
 
-  if @run(id)?.target_of(number) == target { return }
+  if @run(id)?.request_of(number) == (target, is_stop) { return }
   if @live_run(id) is some(run) and run.can_add_step(number, target) {
     bytes = run.steps.bytes_to_push(bytes_per_step)
       + if run.keeps_time() { run.timings.bytes_to_push(bytes_per_timing) } else { 0 }
@@ -255,7 +256,7 @@ pub fn Lab.request(edit self, id: RunId, number: Size, target: Int) fails LabRef
   }
 
   edit run = @live_run(id) else fail LabRefusal.run_ended
-  run.request(number, target)
+  run.request(number, target, is_stop)
 }
 
 // Forgets the oldest runs until that many more bytes fit.

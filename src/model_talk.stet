@@ -74,7 +74,7 @@ fn join(edit connection: Connection, briefing: Briefing) -> RunId {
 
 // Sends one reply, which is the step's force or the reason that there's none.
 fn take_step(edit connection: Connection, id: RunId, number: Size, target: Int) {
-  claim Shared.request(id, number, target) called and Shared.request.calls.size == 1
+  claim Shared.request(id, number, target, false) called and Shared.request.calls.size == 1
   claim Connection.send.calls.size <= 1
   claim if succeeds { Connection.send called }
 
@@ -92,7 +92,10 @@ fn take_step(edit connection: Connection, id: RunId, number: Size, target: Int) 
     }
   }
 
-  Shared.request(id, number, target) catch refusal { return connection.send("error {refusal}\n") }
+  Shared.request(id, number, target, false) catch refusal {
+    return connection.send("error {refusal}\n")
+  }
+
   wait_until(edit connection, () => Shared.step(id, number) is not none or not Shared.is_live(id))
   reading = Shared.step(id, number) else return connection.send("error run_ended\n")
   connection.send(protocol.force_line(number, reading.step, reading.timing))

@@ -19,7 +19,7 @@ pub data Delay {
 pub type Offset = Int where -800_000_000_000 <= it <= 800_000_000_000
 
 // A step that has its force, which the rig measured at `tick`. Its number is its place in the run.
-pub data Step { target: Position, tick: Size, force: Force, delay: Delay }
+pub data Step { target: Position, is_stop: Bool = false, tick: Size, force: Force, delay: Delay }
 
 // How the rig reached a step: its stride in that tick, and how many ticks after the step was due.
 pub data Timing { stride: Stride, behind: Size }
@@ -27,11 +27,12 @@ pub data Timing { stride: Stride, behind: Size }
 // What the model is told of a step. Only a rig with a limit on acceleration keeps time.
 pub data Reading { step: Step, timing: Timing? }
 
-// A step that has no force yet. Its `due` tick is a step after the last one arrived, or for the
-// first, after it was accepted. `arrival` is the tick that reached its target, once one has, and
-// `stride` is that tick's.
+// A step that has no force yet. Its `due` tick is a step after the last one arrived, or if it
+// begins afresh, after it was accepted. `arrival` is the tick that reached its target, once one
+// has, and `stride` is that tick's.
 pub data OpenStep {
   target: Position,
+  is_stop: Bool,
   delay: Delay,
   due: DueTick,
   arrival: Size? = none,
@@ -62,12 +63,11 @@ pub type Run {
   pub readonly targets: ProofOnly<List<Int>> = proof_only([]),  // of every tick
   pub readonly modes: ProofOnly<List<Mode>> = proof_only([]),  // of every tick
   pub readonly forces: ProofOnly<List<Int>> = proof_only([]),  // of every measured tick
-  requested_at: ProofOnly<Size> = proof_only(0),  // `ticks`, when the latest step was accepted
-  begun_at: ProofOnly<Size> = proof_only(0),  // `ticks`, when the first step was accepted
+  requested_at: ProofOnly<List<Int>> = proof_only([]),  // `ticks`, when each step was accepted
   origin: ProofOnly<Position>,  // where the rig stood at the start
 }
   claim @targets.size == @ticks and @forces.size == @measured_ticks and @measured_ticks <= @ticks
-  claim @modes.size == @ticks
+  claim @modes.size == @ticks and @requested_at.size == @step_count()
 
   // No target of the whole run leaves the declared travel, or is further from the one before it
   // than the declared speed allows.
@@ -127,37 +127,50 @@ pub type Run {
       some(tick) => open.due <= tick and open.stride == @stride_at(tick)
     }
   }
-  claim every method {
-    if @step_count() > 0 {
-      @begun_at == if (old self).step_count() == 0 { old @ticks } else { old @begun_at }
-    }
-  }
 
   // An accepted step is reached, in a number of ticks that depends only on what the rig declared.
   claim if @open_step is some(open) and open.arrival is none {
     @motion.max_ticks_to_go() >= 1
-      and @ticks - @requested_at + @motion.max_ticks_to_go() <= @motion.max_ticks_per_move()
+      and @ticks - @requested_at[@steps.size] + @motion.max_ticks_to_go()
+        <= @motion.max_ticks_per_move()
   }
   claim every method {
     @requested_at
-      == if @step_count() == (old self).step_count() { old @requested_at } else { old @ticks }
+      == if @step_count() == (old self).step_count() {
+        old @requested_at
+      } else {
+        old @requested_at + [old @ticks]
+      }
   }
 
-  // The ticks since the rig reached the model's latest target are guessed up to the allowed number,
-  // and no further.
-  claim if waiting_since(@steps, @open_step) is some(tick) {
+  // Once a stop has arrived, every tick is a hold at its target until the next step is accepted.
+  claim @motion.is_stop == @is_stop(@step_count())
+  claim if @is_stop(@step_count()) and arrived_at(@steps, @open_step) is some(tick) {
+    @accepted(@step_count())?.0 == @motion.position()
+      and every at in tick..@ticks { @modes[at] == :hold and @targets[at] == @motion.position() }
+  }
+
+  // In a run that keeps time, the rig is at rest when a stop arrives.
+  claim every index, timing in @timings.items {
+    if @steps.items[index].is_stop { timing.stride == 0 }
+  }
+  claim if @keeps_time() and @open_step is some(open) and open.is_stop { open.stride == 0 }
+
+  // Unless it's a stop, the ticks since the rig reached the model's latest target are guessed up to
+  // the allowed number, and no further.
+  claim if not @is_stop(@step_count()) and arrived_at(@steps, @open_step) is some(tick) {
     @motion.guessed_ticks == min(@ticks - tick, @motion.pace.guess_ticks)
   } else {
     @motion.guessed_ticks == 0
   }
 
   // The rig was told that just those were guesses, and to hold for the rest.
-  claim if waiting_since(@steps, @open_step) is some(tick) {
+  claim if arrived_at(@steps, @open_step) is some(tick) {
     @modes[tick..].count(mode => mode is :extend | :slow) == @motion.guessed_ticks
       and @modes[tick..].count(mode => mode is :hold) == @ticks - tick - @motion.guessed_ticks
   }
 
-  // The curve goes through the model's last three targets.
+  // The curve goes through the model's last three targets, but none from before a stop.
   claim @motion.trend.latest == @recent_target(0)
     and @motion.trend.middle == @recent_target(1)
     and @motion.trend.oldest == @recent_target(2)
@@ -166,10 +179,13 @@ pub type Run {
   claim every method {
     number = (old self).step_count() + 1
     @step_count() <= number
-      and if @accepted(number) is some((target, delay)) { (old self).is_true_delay(delay, target) }
+      and if @accepted(number) is some((target, _, delay)) {
+        (old self).is_true_delay(delay, target)
+      }
   }
 
-spec fn waiting_since(steps: PagedList<Step>, open_step: OpenStep?) -> Size? {
+// The tick that reached the model's latest target, if one has.
+spec fn arrived_at(steps: PagedList<Step>, open_step: OpenStep?) -> Size? {
   if open_step is some(open) { open.arrival } else { steps.last()?.tick }
 }
 
@@ -180,28 +196,38 @@ spec fn Run.stride_at(self, tick: Int) -> Int { @target_at(tick) - @target_at(ti
 
 // When the step that follows `count` others is due.
 spec fn Run.due_at(self, count: Int) -> Int {
-  (@steps.items.get(count - 1)?.tick else @begun_at) + @motion.pace.step_ticks
+  if @steps.items.get(count - 1) is some(previous) and not previous.is_stop {
+    return previous.tick + @motion.pace.step_ticks
+  }
+
+  (@requested_at.get(count) else 0) + @motion.pace.step_ticks
 }
 
-// A step's target and figures, from when it's accepted.
-pub spec fn Run.accepted(self, number: Int) -> (Position, Delay)? {
-  if @steps.items.get(number - 1) is some(step) { return (step.target, step.delay) }
+// A step's target, whether it's a stop, and its figures, from when it's accepted.
+pub spec fn Run.accepted(self, number: Int) -> (Position, Bool, Delay)? {
+  if @steps.items.get(number - 1) is some(step) { return (step.target, step.is_stop, step.delay) }
   if number == @steps.size + 1 and @open_step is some(open) {
-    (open.target, open.delay)
+    (open.target, open.is_stop, open.delay)
   } else {
     none
   }
 }
 
-// The target `age` steps before the latest. Before the first step, the rig was at rest.
+spec fn Run.is_stop(self, number: Int) -> Bool { @accepted(number)?.1 == true }
+
+// The target up to two steps before the latest. Before the first step, the rig was at rest, and a
+// stop counts as if it always had been.
 spec fn Run.recent_target(self, age: Int) -> Int {
-  if @accepted(@step_count() - age) is some((target, _)) { target } else { @origin }
+  latest = @step_count()
+  oldest = if @is_stop(latest) { latest } else if @is_stop(latest - 1) { latest - 1 } else { 0 }
+  @accepted(max(latest - age, oldest))?.0 else @origin
 }
 
 // Whether these are the right figures for a step that comes now. It goes only by what the model has
 // sent and the rig has been sent.
 spec fn Run.is_true_delay(self, delay: Delay, target: Int) -> Bool {
   previous = @steps.last() else return delay == Delay {}
+  if previous.is_stop { return delay == Delay {} }
   waited = @modes.slice(previous.tick, @modes.size) else return false
   position = @targets.last() else return false
   predicted = 3 * @recent_target(0) - 3 * @recent_target(1) + @recent_target(2)
@@ -265,8 +291,15 @@ pub fn Run.tick(edit self, number: Size) -> (Position, Mode) {
   }
 
   // A rig that has waited for longer than it may guess doesn't move.
-  claim if succeeds and waiting_since(old @steps, old @open_step) is some(tick) {
+  claim if succeeds and arrived_at(old @steps, old @open_step) is some(tick) {
     number - tick <= @motion.pace.guess_ticks or result == ((old self).motion.position(), :hold)
+  }
+
+  // Nor does one that has arrived at a stop.
+  claim if succeeds
+      and arrived_at(old @steps, old @open_step) is not none
+      and @accepted(@step_count()) is some((target, true, _)) {
+    result == (target, :hold)
   }
 
   if number != @ticks + 1 { fail RigFault.wrong_tick }
@@ -288,7 +321,7 @@ pub fn Run.measure(edit self, tick: Size, force: Force) -> Bool {
   claim succeeds == (tick == old @measured_ticks + 1 and tick <= @ticks)
   claim if succeeds { @forces == old @forces + [force] }
   claim if succeeds and old @open_step is some(open) and open.arrival == tick {
-    step = Step { target: open.target, tick, force, delay: open.delay }
+    step = Step { target: open.target, is_stop: open.is_stop, tick, force, delay: open.delay }
     result and @steps.items == old @steps.items + [step] and @open_step is none
   } else {
     identical(@steps, old @steps) and @open_step == old @open_step
@@ -304,7 +337,7 @@ pub fn Run.measure(edit self, tick: Size, force: Force) -> Bool {
     @total_behind += tick - open.due
   }
 
-  @steps.push(Step { target: open.target, tick, force, delay: open.delay })
+  @steps.push(Step { target: open.target, is_stop: open.is_stop, tick, force, delay: open.delay })
   @open_step = none
   true
 }
@@ -316,30 +349,33 @@ pub fn Run.can_add_step(self, number: Size, target: Int) -> Bool {
 
 // Takes the model's target for a step. A model that lost its connection may send a step again,
 // which changes nothing.
-pub fn Run.request(edit self, number: Size, target: Int) {
+pub fn Run.request(edit self, number: Size, target: Int, is_stop: Bool = false) {
   spec is_next = number == old @steps.size + 1 and old @open_step is none
   claim identical(@steps, old @steps) and @motion.actuator == old @motion.actuator
   claim if is_next { succeeds == @motion.actuator.limits.is_in_travel(target) }
-  claim if succeeds { @target_of(number) == target }
+  claim if succeeds { @request_of(number) == (target, is_stop) }
+  claim if (old self).request_of(number) is some(earlier) {
+    if earlier == (target, is_stop) { succeeds } else { fails :changed_target }
+  }
+
   claim if succeeds and is_next {
     @open_step?.delay.guessed_ticks == old @motion.guessed_ticks
   } else {
     identical(self, old self)
   }
 
-  if @target_of(number) is some(earlier) {
-    if earlier != target { fail StepRefusal.changed_target }
+  if @request_of(number) is some(earlier) {
+    if earlier != (target, is_stop) { fail StepRefusal.changed_target }
     return
   }
 
   if number != @steps.size + 1 { fail StepRefusal.wrong_step }
   if not @motion.actuator.limits.is_in_travel(target) { fail StepRefusal.outside_travel }
   delay = @delay_of(target)
-  due = (@steps.last()?.tick else @ticks) + @motion.pace.step_ticks
-  @open_step = OpenStep { target, delay, due }
-  @requested_at = proof_only(@ticks)
-  @begun_at = proof_only(if number == 1 { @ticks } else { @begun_at })
-  @motion.head_for(target, delay.held_ticks)
+  due = (@awaited_since() else @ticks) + @motion.pace.step_ticks
+  @open_step = OpenStep { target, is_stop, delay, due }
+  @requested_at = proof_only(@requested_at + [@ticks])
+  @motion.head_for(target, delay.held_ticks, is_stop)
 }
 
 // Returns the step once it has its force.
@@ -361,7 +397,7 @@ pub fn Run.reading(self, number: Size) -> Reading? {
 // that has no force counts too.
 pub fn Run.guess(self, number: Size) -> Guess? {
   claim result
-    == if @accepted(number) is some((target, delay)) and delay.guessed_ticks > 0 {
+    == if @accepted(number) is some((target, _, delay)) and delay.guessed_ticks > 0 {
       some(Guess { target, delay })
     } else {
       none
@@ -378,20 +414,29 @@ pub fn Run.guess(self, number: Size) -> Guess? {
   if guess.delay.guessed_ticks > 0 { guess } else { none }
 }
 
-// The target that was accepted for a step, with or without a force.
-pub fn Run.target_of(self, number: Size) -> Int? {
-  claim result == @accepted(number)?.0
+// The target that was accepted for a step, with or without a force, and whether it's a stop.
+pub fn Run.request_of(self, number: Size) -> (Int, Bool)? {
+  claim result?.0 == @accepted(number)?.0 and result?.1 == @accepted(number)?.1
 
-  if number == @steps.size + 1 { @open_step?.target } else { @step(number)?.target }
+  if number == @steps.size + 1 and @open_step is some(open) { return (open.target, open.is_stop) }
+  step = try @step(number)
+  (step.target, step.is_stop)
+}
+
+// The tick from which the next step is awaited. Returns none if it begins afresh, as the first step
+// or after a stop, since it may then come at any time.
+fn Run.awaited_since(self) -> Size? {
+  previous = try @steps.last()
+  if previous.is_stop { none } else { previous.tick }
 }
 
 // Measures the wait for the next step, now that its target has come.
 fn Run.delay_of(self, target: Position) -> Delay {
   proved require @open_step is none
 
-  previous = @steps.last() else return Delay {}  // The first step may come at any time.
+  since = @awaited_since() else return Delay {}
   guessed_ticks = @motion.guessed_ticks
-  held_ticks = @ticks - previous.tick - guessed_ticks
+  held_ticks = @ticks - since - guessed_ticks
   if guessed_ticks == 0 { return Delay { held_ticks } }
   Delay {
     guessed_ticks,

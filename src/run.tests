@@ -93,7 +93,7 @@ test "the slowest rig crosses its whole travel without dawdling" {
 
 type Few = Int where 0 <= it <= 9
 type Target = Int where -5000 <= it <= 8000
-type Event = ticks(Few) | forces(Few) | step(Target)
+type Event = ticks(Few) | forces(Few) | step(Target, is_stop: Bool)
 
 // This judges the run only by what the rig and the model see.
 test "the rules hold in any order of ticks, forces and steps" (
@@ -102,8 +102,9 @@ test "the rules hold in any order of ticks, forces and steps" (
   guess_ticks: Few,
 ) {
   var run = new_run(Pace { step_ticks: 1 + extra_step_ticks, guess_ticks })
-  var path: List<Int> = [0], targets: List<Int> = [0, 0, 0], delays = List<Delay>()
+  var path: List<Int> = [0], targets = List<Int>(), delays = List<Delay>()
   var guessed_ticks = 0, held_ticks = 0
+  var recent: List<Int> = [0, 0, 0], stop: Int? = none, has_arrived = false
   for event in events + List.filled(9, Event.ticks(9)) {
     match event {
       :ticks(count) => for _ in 0..count {
@@ -111,16 +112,18 @@ test "the rules hold in any order of ticks, forces and steps" (
         moved = (position - path[path.size - 1]).abs()
         expect -5000 <= position <= 8000 and moved <= (if mode is :hold { 0 } else { 500 })
         if mode is :extend | :slow { guessed_ticks += 1 }
-        if mode is :hold and not delays.is_empty() { held_ticks += 1 }
+        if mode is :hold and not delays.is_empty() and stop is none { held_ticks += 1 }
+        if has_arrived and stop is not none { expect mode is :hold and stop == position }
+        if mode is :arrive { has_arrived = true }
         expect guessed_ticks <= guess_ticks
         path.push(position)
       }
       :forces(count) => for _ in 0..min(count, run.ticks - run.measured_ticks) {
         _ = run.measure(run.measured_ticks + 1, run.measured_ticks + 1)
       }
-      :step(target) => if run.steps.size == delays.size {
-        run.request(delays.size + 1, target)
-        [.., a, b, c] = targets else panic("it starts with three")
+      :step(target, is_stop) => if run.steps.size == delays.size {
+        run.request(delays.size + 1, target, is_stop)
+        [.., a, b, c] = recent else panic("it starts with three")
         var delay = Delay { guessed_ticks, held_ticks }
         if guessed_ticks > 0 {
           delay.error = a - 3 * b + 3 * c - target
@@ -129,6 +132,9 @@ test "the rules hold in any order of ticks, forces and steps" (
 
         delays.push(delay)
         targets.push(target)
+        recent = if is_stop { [target, target, target] } else { [b, c, target] }
+        stop = if is_stop { target } else { none }
+        has_arrived = false
         guessed_ticks = 0
         held_ticks = 0
       }
@@ -137,11 +143,11 @@ test "the rules hold in any order of ticks, forces and steps" (
 
   // Each force is the number of its tick, so it says where the rig was.
   for tick in run.measured_ticks + 1..=run.ticks { _ = run.measure(tick, tick) }
-  expect run.step_list().map(step => path[step.force]) == targets[3..]
+  expect run.step_list().map(step => path[step.force]) == targets
   expect run.step_list().map(step => step.delay) == delays
   for index, delay in delays {
     expected: Guess? = if delay.guessed_ticks > 0 {
-      Guess { target: targets[index + 3], delay }
+      Guess { target: targets[index], delay }
     } else {
       none
     }
@@ -181,6 +187,7 @@ test "the limit and the timings hold in any order of ticks, forces and steps" (
   (step_ticks, limit) = (1 + extra_step_ticks, 10 + few * few * few)
   var run = timed_run(Pace { step_ticks, guess_ticks }, limit)
   var position = 0, stride = 0, due: Int? = none, timings = List<Timing>()
+  var is_stopping = false
   for event in events + List.filled(20, Event.ticks(9)) {
     match event {
       :ticks(count) => for _ in 0..count {
@@ -191,14 +198,15 @@ test "the limit and the timings hold in any order of ticks, forces and steps" (
         if mode is :arrive and due is some(tick) {
           expect run.ticks >= tick
           timings.push(Timing { stride, behind: run.ticks - tick })
-          due = run.ticks + step_ticks
+          due = if is_stopping { none } else { run.ticks + step_ticks }
         }
       }
       :forces(count) => for _ in 0..min(count, run.ticks - run.measured_ticks) {
         _ = run.measure(run.measured_ticks + 1, 0)
       }
-      :step(target) => if run.open_step is none {
-        run.request(run.steps.size + 1, target)
+      :step(target, is_stop) => if run.open_step is none {
+        run.request(run.steps.size + 1, target, is_stop)
+        is_stopping = is_stop
         due = due else run.ticks + step_ticks
       }
     }
@@ -209,4 +217,51 @@ test "the limit and the timings hold in any order of ticks, forces and steps" (
   for tick in run.measured_ticks + 1..=run.ticks { _ = run.measure(tick, 0) }
   expect run.step_count() == timings.size
   for index, timing in timings { expect run.reading(index + 1)?.timing == timing }
+}
+
+test "a repeated step has to match in whether it's a stop, before and after its force" {
+  is_stop = each(false, true)
+  var run = new_run()
+  run.request(1, 160, is_stop)
+  for _ in 0..2 {
+    run.request(1, 160, is_stop)
+    expect run.request(1, 160, not is_stop) fails :changed_target
+    expect run.request(1, 161, is_stop) fails :changed_target
+    run.play(4)
+  }
+}
+
+// Waits for `wait` ticks, and then takes the step. Returns the targets of all of those ticks.
+fn Run.take_step(edit self, wait: Int, target: Int, is_stop: Bool) -> List<(Int, Mode)> {
+  var ticks = List<(Int, Mode)>()
+  while ticks.size <= wait or @open_step is not none {
+    if ticks.size == wait { @request(@steps.size + 1, target, is_stop) }
+    (position, mode) = @tick(@ticks + 1)
+    _ = @measure(@ticks, 0)
+    ticks.push((position, mode))
+  }
+
+  ticks
+}
+
+test "after a stop, a run goes on just like a new one that started at its target" (
+  earlier: [(Few, Target, Bool)],
+  stop: (Few, Target),
+  later: [(Few, Target, Bool)],
+  extra_step_ticks: Few,
+  guess_ticks: Few,
+  few: Few?,
+) {
+  pace = Pace { step_ticks: 1 + extra_step_ticks, guess_ticks }
+  declared = Limits { ..limits, max_change: few.map(n => Speed(10 + n * n * n)) }
+  var run = Run(Actuator.at(0, declared) else panic("0 is outside"), pace)
+  for (wait, target, is_stop) in earlier.first_items(5) { _ = run.take_step(wait, target, is_stop) }
+  _ = run.take_step(stop.0, stop.1, true)
+
+  var fresh = Run(Actuator.at(stop.1, declared) else panic("it's outside"), pace)
+  for (wait, target, is_stop) in later.first_items(5) {
+    expect run.take_step(wait, target, is_stop) == fresh.take_step(wait, target, is_stop)
+    expect run.steps.last()?.delay == fresh.steps.last()?.delay
+    expect run.timings.last() == fresh.timings.last()
+  }
 }
