@@ -209,7 +209,7 @@ pub fn Lab.briefing(self, wanted: RunId?) -> Briefing? {
   }
 }
 
-pub fn Lab.request(edit self, id: RunId, number: Size, target: Int, is_stop: Bool = false)
+pub fn Lab.request(edit self, id: RunId, number: Size, target: Int, is_stop: Bool)
     fails LabRefusal | StepRefusal {
   claim never panics
 

@@ -8,10 +8,10 @@ import ./turns
 
 pub fn serve(edit connection: Connection) {
   // Each step is the model's latest line, and goes to the run that it last joined.
-  claim before take_step(_, id, number, target) {
+  claim before take_step(_, id, number, target, is_stop) {
     last join returned id
       and last protocol.next_line returned line
-      and protocol.parse_model_command(line) == :step(number, target)
+      and protocol.parse_model_command(line) == :step(number, target, is_stop)
   }
 
   // It only joins the run that it asked for.
@@ -37,8 +37,8 @@ pub fn serve(edit connection: Connection) {
         none => connection.send("error no_such_run\n")
       }
       :report(id) => report.send(edit connection, id)
-      :step(number, target) => match joined {
-        some(id) => take_step(edit connection, id, number, target)
+      :step(number, target, is_stop) => match joined {
+        some(id) => take_step(edit connection, id, number, target, is_stop)
         none => connection.send("error not_joined\n")
       }
     }
@@ -73,8 +73,8 @@ fn join(edit connection: Connection, briefing: Briefing) -> RunId {
 }
 
 // Sends one reply, which is the step's force or the reason that there's none.
-fn take_step(edit connection: Connection, id: RunId, number: Size, target: Int) {
-  claim Shared.request(id, number, target, false) called and Shared.request.calls.size == 1
+fn take_step(edit connection: Connection, id: RunId, number: Size, target: Int, is_stop: Bool) {
+  claim Shared.request(id, number, target, is_stop) called and Shared.request.calls.size == 1
   claim Connection.send.calls.size <= 1
   claim if succeeds { Connection.send called }
 
@@ -92,7 +92,7 @@ fn take_step(edit connection: Connection, id: RunId, number: Size, target: Int) 
     }
   }
 
-  Shared.request(id, number, target, false) catch refusal {
+  Shared.request(id, number, target, is_stop) catch refusal {
     return connection.send("error {refusal}\n")
   }
 

@@ -124,13 +124,18 @@ pub fn parse_rig_command(line: Str) -> RigCommand? {
   }
 }
 
-pub type ModelCommand = join(RunId?) | step(number: Size, target: Int) | report(RunId?)
+pub type ModelCommand =
+  | join(RunId?)
+  | step(number: Size, target: Int, is_stop: Bool)
+  | report(RunId?)
 
 pub fn parse_model_command(line: Str) -> ModelCommand? {
   spec words = line.word_list()
   claim match result {
-    some(:step(number, target)) =>
+    some(:step(number, target, false)) =>
       words is ["step", a, b] and parsed_int(a) == number and parsed_int(b) == target
+    some(:step(number, target, true)) =>
+      words is ["step", a, b, "stop"] and parsed_int(a) == number and parsed_int(b) == target
     some(:join(none)) => words is ["join"]
     some(:join(some(id))) => words is ["join", a] and parsed_int(a) == id
     some(:report(none)) => words is ["report"]
@@ -141,7 +146,8 @@ pub fn parse_model_command(line: Str) -> ModelCommand? {
   match line.words().list() {
     ["join"] => :join(none)
     ["join", id] => :join(try parse_number(id))
-    ["step", number, target] => :step(try parse_number(number), try target.to_int())
+    ["step", number, target] => :step(try parse_number(number), try target.to_int(), false)
+    ["step", number, target, "stop"] => :step(try parse_number(number), try target.to_int(), true)
     ["report"] => :report(none)
     ["report", id] => :report(try parse_number(id))
     else => none

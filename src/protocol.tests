@@ -61,7 +61,8 @@ test "the rig's lines hold whole numbers" {
 test "a command's numbers are read exactly, whatever their size" (number: Size, value: Int) {
   expect parse_rig_command("tick {number}") == :tick(number)
   expect parse_rig_command("force {number} {value}") == :force(number, value)
-  expect parse_model_command("step {number} {value}") == :step(number, value)
+  expect parse_model_command("step {number} {value}") == :step(number, value, false)
+  expect parse_model_command("step {number} {value} stop") == :step(number, value, true)
   expect parse_model_command("join {number}") == :join(number)
   expect parse_model_command("report {number}") == :report(number)
 }
