@@ -114,7 +114,6 @@ pub fn Motion.head_for(edit self, target: Position, held_ticks: Size = 0, is_sto
   }
 
   limits = @actuator.limits
-  @is_stop = is_stop
 
   // A curve that's at rest has no velocity to pass at, and forgets the earlier targets.
   @trend = if is_stop { Trend.at_rest(target) } else { @trend.followed_by(target) }
@@ -142,6 +141,7 @@ pub fn Motion.head_for(edit self, target: Position, held_ticks: Size = 0, is_sto
     @plan = :blend(blend)
   }
 
+  @is_stop = is_stop
   @guessed_ticks = 0
   @remainder = 0.0
 }

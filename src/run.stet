@@ -121,6 +121,7 @@ pub type Run {
   }
   claim @total_behind == @timings.items.sum(timing => timing.behind)
   claim @total_behind <= (@steps.last()?.tick else 0)
+  claim if @open_step is some(open) { open.due > (@steps.last()?.tick else 0) }
   claim if @keeps_time() and @open_step is some(open) {
     open.due == @due_at(@steps.size) and match open.arrival {
       none => open.due <= @ticks + max(@motion.ticks_left, 1)
