@@ -46,3 +46,57 @@ All of it was through the built relay, over TCP.
 - Lines cut short by a hang-up, CRLF, tabs, signs, huge numbers, and lines of 512 and 513 bytes.
 - Two models on one stop, repeats before and after the rig hung up, a late force, queued steps, and a model that hung up and came back.
 - Wrong tokens and roles, a second rig, a pause of 70 s, a silent rig, a shutdown during a step, and a restart.
+
+## 2027-01-08, a second look at the same code (70b2aac)
+
+Three bugs. The second is a wider case of the one above, which is still open. The large rig is as above, apart from the fields that are given. The rig answers each tick at once, and a step is *late by N* if it comes N ticks after the last one arrived.
+
+### Bug 1: with `step=1` and no `accel`, a late step's force is measured while the rig moves the wrong way
+
+**Input.** The large rig, with `step=1 guess=10`. Step k's target is k × 100,000. Steps 1 to 5 are on time, and step 6 is late by 3.
+
+**The right answer.** Step 6 arrives moving up, at about 100,000 a tick. NOTES.md says that a damper's force depends on its speed, so the rig passes each target but a stop's at the curve's velocity, and backs up for a run at it if a guess has gone beyond. README.md excuses a small `step` from smoothness, but not from that. With `accel=1000000000000` and `guess=4`, and late by 4, the rig does back up to 500,000, and arrives with a stride of 100,000.
+
+**What it did.** Ticks 6 to 11 got `600000 extend`, `700000 extend`, `800000 extend`, `750000 move`, `650000 move` and `600000 arrive`. So the stride was −50,000, and a viscous damper's force would have the wrong sign. The force line ended `guessed=3 held=0 error=0 gap=200000`, and the report said `worst_error=0`. Without `accel`, no reply gives the stride.
+
+- With `guess=2`, and late by 2, the stride was −12,500.
+- On a 20 mm, 1 Hz sway with `step=1 guess=2` and every tenth step late by 2, all 90 late steps away from the peaks arrived backward.
+- With `step=2 guess=10`, and late by 2 or 3, the same ramp of 100,000 a tick arrived standing still. With `step=3`, and late by 3, it had a third of its speed. With `step=10` it had 81% or more in every try.
+
+### Bug 2: a stranger can end the live run, or erase a report, with memory far from full
+
+README.md and the review above say that this takes nearly full memory. 16 MB holds about 164,000 steps.
+
+**Input.** Follow the first three steps of the bug above, with an old run of 80,000 steps. Then open connections 2 ms apart, with a tick after each. On each, send 60,000 bytes of `x` with no newline, and leave it open.
+
+**The right answer.** Each stranger gets `end bad_line`, and the rig gets every tick's target (rule 3).
+
+**What it did.** At the 355th connection, in three tries of three, both the rig's and the model's connections were reset, with no `end` line.
+
+- The rig was also cut off with an old run of 60,000 steps (403rd), at 64M with 320,000 (1,522nd), by a wrong token followed by those bytes (354th), and by observers who ask for the old report and don't read it (361st).
+- It survived with 40,000 steps or fewer, and with no `STET_MEMORY`, no old run and 5,000 connections.
+- **A report is lost too.** Take an old run of 120,000 steps and connections that send nothing, and have the model send a step after each. At the 337th or 338th, in three tries of three, `join ID` of the old run got `error no_such_run`. The live run had under 340 steps, so it was someone with no token who cost the lab its report.
+
+### Bug 3, a small one: with `accel`, an overdue step leaves the curve's velocity to save one tick
+
+**Input.** The large rig, with `accel=1000000000000`. Send five steps of 1 mm on time, and then `step 6 5830000`, late by 30.
+
+**The right answer.** It arrives two ticks later, at tick 82, with the curve's `stride=75350`. README.md allows another stride only if that makes the step arrive when it's due, or *more than* halves its ticks. This step is overdue either way, and one tick is just half of two.
+
+**What it did.** It arrived at tick 81, with `stride=80004 behind=21`, which is 6% off. About 2% of random steps on small travels did the same, always taking one tick in place of two. The stride stayed within the tolerance, and is reported.
+
+### For the owner to decide
+
+1. **A model that's steadily a little late shakes the damper.** NOTES.md says that the rig may turn back, but it can do so at every step, and no reply counts that. In three cycles of a 20 mm, 1 Hz sway the model turns 6 times. With `step=10 guess=20`, and each step late by 8, the rig turned 592 times, though every step came before it was due. With `accel=10000000000` that run was right, but late by 10 it turned 592 times too, and took 42 ticks a step. Should a report count these turns?
+2. **Many reports at once make the rig late.** A rig ticked at 1 kHz while observers kept asking for a report of 200,000 guesses. With up to 16 of them, at most 1% of ticks took over 1 ms. With 64 that was 6%, and with 256 it was all of them, typically 3.6 ms and at worst 42 ms. Should reports wait in line?
+
+### What was tried, and found right
+
+All of it was through the built relay, over TCP.
+
+- Runs of 8.5 million steps, with and without `accel`. Every force was its step's, the slowest tick took 6 ms, and a report took 15 s.
+- 126,000 random steps that aren't stops, with `accel`, against a search of all paths. Apart from bug 3, and three where the curve's place was a tie in rounding, each had the stride and the tick that README.md promises.
+- README.md's advice on `guess`, on its own sway, and that sway with targets rounded to 10 nm and 1 µm.
+- 30,000 steps queued at once, and 50 models racing with different targets for each of 200 steps.
+- 3,000 runs whose rig hung up straight after the last force and dialed in again. No force was lost, no rig was refused, and just the last 16 runs were kept.
+- A rig that froze during a move, and a relay that was itself frozen for 65 s.
