@@ -906,3 +906,38 @@ test "of models that disagree at once on whether a step is a stop, the rig obeys
     expect receive("model-{winner}") == "{prompt_force(1, 2)}\n"
   })
 }
+
+// The rest is about late steps, on a rig with no limit on acceleration.
+
+// Plays five steps of a ramp on time, and then a sixth that's late. Returns each tick's target,
+// from tick 0 until that step arrives, and its force line.
+fn play_late_ramp(step_ticks: Int, guess_ticks: Int, late: Int) -> (List<Int>, Text) {
+  start_rig(large_rig.replace("step=10 guess=10", "step={step_ticks} guess={guess_ticks}"))
+  join_model()
+  var ticks: List<(Int, Text)> = [(0, "hold")], force = ""
+  for step in 1..=6 {
+    if step == 6 {
+      ticks.append(steady_ticks(ticks.size, ticks.size + late - 1))
+    }
+
+    expect send("model", "step {step} {step * step_ticks * 100_000}\n") == ""
+    loop {
+      ticks.append(steady_ticks(ticks.size, ticks.size))
+      if ticks.last()?.1 == "arrive" { break }
+    }
+
+    force = receive("model")
+  }
+
+  (ticks.map(tick => tick.0), force)
+}
+
+test "a late step that the guess has passed arrives moving the model's way" {
+  with_relay(() => {
+    (path, force) = play_late_ramp(1, 10, 3)
+    [.., previous, 600_000] = path else panic("it didn't arrive")
+    expect 89_999 <= 600_000 - previous <= 110_001
+    expect path.size - 1 <= 13
+    expect force == "force 6 480 tick={path.size - 1} guessed=3 held=0 error=0 gap=200000\n"
+  })
+}
