@@ -18,8 +18,8 @@ fn Motion.ticks(edit self, count: Int) -> List<(Mode, Int)> {
 }
 
 // Returns each position on the way to the target.
-fn Motion.go_to(edit self, target: Position, is_stop: Bool = false) -> List<Int> {
-  @head_for(target, is_stop: is_stop)
+fn Motion.go_to(edit self, target: Position, is_stop: Bool = false, held: Size = 0) -> List<Int> {
+  @head_for(target, held, is_stop)
   var positions = List<Int>()
   while @destination() is not none {
     _ = @tick()
@@ -28,6 +28,16 @@ fn Motion.go_to(edit self, target: Position, is_stop: Bool = false) -> List<Int>
 
   positions
 }
+
+// Returns where the rig is, and each position until a step that's that many ticks late arrives.
+fn Motion.go_late(edit self, late: Size, target: Position) -> List<Int> {
+  start = @position()
+  waits = @ticks(late)
+  held = waits.count(tick => tick.0 is :hold)
+  [start] + waits.map(tick => tick.1) + @go_to(target, held: held)
+}
+
+fn last_stride(path: [Int]) -> Int { path[path.size - 1] - path[path.size - 2] }
 
 // A rig whose position has been ten times the square of the tick, and that's now at tick 12.
 fn on_a_parabola(guess_ticks: GuessTicks) -> Motion {
@@ -152,9 +162,10 @@ fn expect_smooth(limits: Limits, pace: Pace, steps: [(Position, Size)], stops: [
   stop_limit = max(move_limit, top / max(pace.guess_ticks.ceil_div(2), 1) + 2)
 
   var motion = motion_at_zero(limits, pace.step_ticks, pace.guess_ticks)
-  var position = 0, velocity = 0, was_slowing = false
+  var position = 0, velocity = 0, was_slowing = false, held = 0
   for index, (target, delay) in steps {
-    moves = motion.go_to(target, stops.get(index) == true).map(next => (Mode.move, next))
+    moves = motion.go_to(target, stops.get(index) == true, held).map(next => (Mode.move, next))
+    held = if motion.is_stop { 0 } else { max(delay - pace.guess_ticks, 0) }
     for (mode, next) in moves + motion.ticks(delay) {
       // Half of a tick's change of speed only shows in the next tick's distance.
       limit = if was_slowing or mode is :slow | :hold { stop_limit } else { move_limit }
@@ -245,9 +256,10 @@ test "changes of speed are spread out at the slowest pace, over the longest trav
 
 // In a short travel the rig never nears its top speed, so even a dead stop passes `expect_smooth`.
 fn expect_as_planned(limits: Limits, pace: Pace, steps: [(Position, Size)], stops: [Bool] = []) {
-  var motion = motion_at_zero(limits, pace.step_ticks, pace.guess_ticks)
+  var motion = motion_at_zero(limits, pace.step_ticks, pace.guess_ticks), held = 0
   for index, (target, delay) in steps {
-    motion.head_for(target, is_stop: stops.get(index) == true)
+    motion.head_for(target, held, stops.get(index) == true)
+    held = if motion.is_stop { 0 } else { max(delay - pace.guess_ticks, 0) }
     some(:blend(plan)) = motion.plan else panic("it has just set off")
     for ticks_left in reverse 0..plan.ticks {
       (previous, planned) = (motion.position(), plan.at(ticks_left).0)
@@ -296,6 +308,87 @@ test "a plan that rounds to a nanometer over the top speed is held to it" {
   _ = motion.go_to(-898)
   motion.velocity = -1.0 / 6.0
   expect motion.go_to(750)[5..9] == [-514, -387, -259, -131]  // The plan has -258 and -130.
+}
+
+const large = Limits { ..roomy, max_per_tick: 500_000 }
+
+// The stride that a parabola has in the tick that ends at its last target, and its recent speed.
+fn stride_and_speed(targets: [Int], step_ticks: StepTicks) -> (F64, Int) {
+  [.., oldest, middle, latest] = targets else panic("a curve has three")
+  t = 1.0 / F64(step_ticks)
+  stride = t * (F64(latest) * (3.0 - t) - F64(middle) * (4.0 - 2.0 * t) + F64(oldest) * (1.0 - t))
+  (stride / 2.0, max((latest - middle).abs(), (middle - oldest).abs()) / step_ticks)
+}
+
+// How far a stride is outside the tolerance. Rounding the curve to a nanometer may add a half.
+fn excess(stride: Int, targets: [Int], step_ticks: StepTicks) -> F64 {
+  (wanted, speed) = stride_and_speed(targets, step_ticks)
+  (F64(stride) - wanted).abs() - F64(speed / 10 + 1)
+}
+
+test "a late step of a ramp arrives at the ramp's speed" {
+  (step_ticks, guess_ticks) = (each(1, 2, 3, 10), each(0, 2, 10, 40))
+  var on_time = motion_at_zero(large, step_ticks, guess_ticks)
+  for step in 1..=5 { _ = on_time.go_to(step * step_ticks * 100_000) }
+  for late in 1..=40 {
+    var motion = copy on_time
+    expect 89_999 <= last_stride(motion.go_late(late, 6 * step_ticks * 100_000)) <= 110_001
+  }
+}
+
+test "every late step of a sway arrives with the curve's stride" {
+  var motion = motion_at_zero(large, 1, 2), targets: List<Int> = [0, 0]
+  for step in 1..=1000 {
+    targets.push(sway(step))
+    path = motion.go_late(if step % 10 == 0 { 2 } else { 0 }, sway(step))
+    if step % 10 == 0 { expect excess(last_stride(path), targets, 1) <= 0.0 }
+  }
+}
+
+type Scale = Int where 0 <= it <= 4
+
+test "any late step has the curve's stride, or a slower one if it must, for two ticks at most" (
+  steps: [(Near, FewTicks)],
+  extra_step_ticks: FewTicks,
+  guess_ticks: FewTicks,
+  reach: Reach,
+  max_per_tick: TopSpeed,
+  scale: Scale,
+) {
+  // Short steps are the hardest, and a short travel has its ends near.
+  (step_ticks, end) = (1 + extra_step_ticks / each(1, 10), 30 * reach * 10.pow(scale))
+  limits = Limits { low: -end, high: end, max_per_tick }
+  var motion = motion_at_zero(limits, step_ticks, guess_ticks), targets: List<Int> = [0, 0, 0]
+  _ = motion.go_to(0)
+  for (place, late) in steps.first_items(12) {
+    target = place * reach
+    targets.push(target)
+
+    // A single blend, which pays no heed to its last stride.
+    var plain = copy motion
+    _ = plain.ticks(late)
+    velocity = plain.trend.followed_by(target).passing_velocity(limits, step_ticks)
+    blend = Blend(
+      Waypoint { position: plain.position(), velocity: plain.velocity },
+      Waypoint { position: target, velocity },
+      max(step_ticks - plain.guessed_ticks, plain.guessed_ticks),
+      limits,
+      step_ticks,
+    )
+
+    path = motion.go_late(late, target)
+    is_good = late == 0 or excess(target - blend.at(1).0, targets, step_ticks) < 0.499
+    expect path.size - 1 - late <= blend.ticks + if is_good { 0 } else { 2 }
+    if late == 0 or excess(last_stride(path), targets, step_ticks) < 0.501 { continue }
+
+    (exact, speed) = stride_and_speed(targets, step_ticks)
+    wanted = curve.shifted(0, exact)
+    is_near_an_end = end - target.abs() <= wanted.abs() * (2 + step_ticks / 4)
+    expect is_near_an_end or max(speed, wanted.abs()) > max_per_tick
+
+    // A curve that's faster still can turn round in less time than the rig may.
+    if speed <= 4 * max_per_tick { expect min(wanted, 0) <= last_stride(path) <= max(wanted, 0) }
+  }
 }
 
 // The rest is about a rig with a limit on acceleration.
