@@ -17,17 +17,18 @@
 11. A rig that declares `accel` is never asked for more, whatever the model sends and however late. That never costs it any of the rules above.
 12. With `accel`, no step arrives before it's due, and `stride` and `behind` agree with the targets that the rig was sent.
 13. Once a stop has arrived, the rig's target doesn't change until the model sends another step.
-14. A run with no `stop` gets exactly the targets and lines that it did before there were stops.
+14. A run with no `stop` and no late step gets exactly the targets and lines that it did before there were stops, or rules for a late step's stride.
+15. A late step's force is measured at the model's speed and in its direction, where the rig's limits allow.
 
 ## Other rules
 - The rig allows the number of guessed ticks, when it declares its travel and speed. The ticks spent slowing down count toward that number.
 - A target outside the travel is refused, never clipped, and the model may send another under the same number.
 - A step that can't be reached in time at the declared speed and acceleration takes more ticks, which the model can see from the tick that comes with each force.
-- Without `accel`, the rig doesn't catch up after a hold, since that would drive the damper well above the model's speed. So with `step=10 guess=2`, a step that's 5 ticks late arrives 3 ticks behind schedule.
+- Without `accel`, the rig doesn't catch up after a hold, since that would drive the damper well above the model's speed. So with `step=10 guess=2`, a step that's 5 ticks late arrives 3 ticks behind schedule, or more if it needs a run-up.
 - Without `accel`, changes of speed are spread over part of a step. With it, each move uses the least acceleration that arrives at its tick, in whole nanometers.
 - With `accel`, a rig that's behind uses all of its limit, to arrive as soon as it can. So after a stall, a high limit means a sharp move, even on a gentle curve.
 - With `accel`, held ticks count toward a step as guessed ones do, so the rig may go well above the model's speed between targets to arrive when it's due.
-- With `accel`, the curve's velocity at a target is the stride that the parabola through the last three targets has in the tick that ends there. Near an end of the travel, the rig passes more slowly if it has no room to run up to that, as it does if it has no room to stop.
+- With `accel`, near an end of the travel, the rig passes more slowly if it has no room to run up to the curve's stride, as it does if it has no room to stop.
 - The rig may turn back before it arrives. A damper's force depends on its speed, so the rig passes each target but a stop's at the velocity of the model's curve. If a guess has stopped near the target or beyond it, the rig backs up for a run at it. A model that jumps and then stands still is overshot, inside the travel, unless the jump is a stop.
 - The rig slows for a stop, and goes straight there if it was holding. If it was moving, it may first speed up to keep to the schedule, or go past a target that's near and come back.
 - The step after a stop is like the first of a run that started there, apart from its number. The curve forgets the earlier targets.

@@ -27,8 +27,43 @@ pub fn Trend.predicted_target(self) -> Int { @latest + @rise() + @bend() }
 // unless it's too fast for the rig, or for the room that's left to speed up and slow down in.
 pub fn Trend.passing_velocity(self, limits: Limits, step_ticks: StepTicks) -> F64 {
   slope = (F64(@rise()) + F64(@bend()) / 2.0) / F64(step_ticks)
-  top = safe_speed(F64(min(@latest - limits.low, limits.high - @latest)), limits, step_ticks)
+  top = @top_passing_speed(limits, step_ticks)
   slope.clamp(-top, top)
+}
+
+fn Trend.top_passing_speed(self, limits: Limits, step_ticks: StepTicks) -> F64 {
+  safe_speed(F64(min(@latest - limits.low, limits.high - @latest)), limits, step_ticks)
+}
+
+// The stride with which it should do so. If the curve turns too sharply for the rig, this keeps
+// near enough to the passing velocity to be smooth.
+fn Trend.passing_stride(self, limits: Limits, step_ticks: StepTicks) -> Int {
+  velocity = @passing_velocity(limits, step_ticks)
+  leeway = max_acceleration(limits, step_ticks) / 2.0
+  top = @top_passing_speed(limits, step_ticks)
+  stride = (-@offset_at(-1.0, step_ticks)).clamp(velocity - leeway, velocity + leeway)
+  stride.clamp(-top, top).to_int_clamped(-limits.max_per_tick, limits.max_per_tick)
+}
+
+// Whether a late step may arrive with this stride, which has to be within the tolerance of the
+// curve's. Where the rig can't pass that fast, it may be slower in the same direction.
+pub fn Trend.allows_stride(self, stride: Int, limits: Limits, step_ticks: StepTicks) -> Bool {
+  (own, tolerance) = (-@offset_at(-1.0, step_ticks), F64(@stride_tolerance(step_ticks)))
+  passing = F64(@passing_stride(limits, step_ticks))
+  slowest = passing - passing.clamp(-tolerance, tolerance)
+  min(own - tolerance, slowest) <= F64(stride) <= max(own + tolerance, slowest)
+}
+
+// Where the rig should be a tick before the latest target. `safe_speed` leaves room for that tick.
+pub fn Trend.run_up(self, limits: Limits, step_ticks: StepTicks) -> Waypoint {
+  proved require limits.is_in_travel(@latest)
+  claim limits.is_in_travel(result.position)
+
+  // It's inside the travel anyway, but a step's deadline shouldn't rest on floats.
+  Waypoint {
+    position: (@latest - @passing_stride(limits, step_ticks)).clamp(limits.low, limits.high),
+    velocity: @passing_velocity(limits, step_ticks),
+  }
 }
 
 // The acceleration in the tick that begins `elapsed` ticks after the latest target. A parabola soon
@@ -70,16 +105,24 @@ pub fn safe_speed(room: F64, limits: Limits, step_ticks: StepTicks) -> F64 {
   min(room / (1.0 + F64(step_ticks) / 4.0), F64(limits.max_per_tick))
 }
 
+// README.md's bound on smoothness, in nanometers a tick squared. At worst, a move goes from full
+// speed one way to full speed the other in a quarter of a step.
+fn max_acceleration(limits: Limits, step_ticks: StepTicks) -> F64 {
+  8.0 * F64(limits.max_per_tick) / F64(step_ticks)
+}
+
 pub data Waypoint { position: Position, velocity: F64 }
 
 // A path with no jump in velocity. It ramps from the first velocity to `cruise`, stays there, and
 // ramps to the last. When the two ramps take all of the time, it follows a parabola exactly.
 pub type Blend {
   from: Waypoint,
-  pub readonly to: Waypoint,
-  pub readonly ticks: Size,
+  to: Waypoint,
   ramp_ticks: F64,
   cruise: F64,
+  is_run_up: Bool = false,  // whether one more tick follows, from `to` to `target`
+  pub readonly target: Position,
+  pub readonly ticks: Size,
 }
 
 // Plans a path of `wanted_ticks`, or of more if the rig's speed calls for them.
@@ -90,7 +133,7 @@ pub fn Blend.new(
   limits: Limits,
   step_ticks: StepTicks,
 ) -> Blend {
-  claim result.to.position == to.position and result.ticks >= wanted_ticks
+  claim result.target == to.position and result.ticks >= wanted_ticks
   claim result.ticks <= wanted_ticks + limits.ticks_to_cover(to.position - from.position)
 
   ramp_ticks = F64(min(wanted_ticks, step_ticks)) / 2.0
@@ -103,21 +146,29 @@ pub fn Blend.new(
   // so in whole numbers, so that a step's deadline doesn't rest on floats.
   most_ticks = wanted_ticks + (to.position - from.position).abs().ceil_div(limits.max_per_tick)
   ticks = fewest_ticks.to_int_clamped(wanted_ticks, most_ticks)
-  Blend { from, to, ticks, ramp_ticks, cruise: distance / (F64(ticks) - ramp_ticks) }
+  cruise = distance / (F64(ticks) - ramp_ticks)
+  Blend { from, to, ramp_ticks, cruise, target: to.position, ticks }
 }
+
+// The same path, and then one stride to `target`.
+pub fn Blend.as_run_up_to(self, target: Position) -> Blend {
+  Blend { ..self, is_run_up: true, target, ticks: @ticks + 1 }
+}
+
+pub fn Blend.last_stride(self) -> Int { @target - @at(1).0 }
 
 // The position and the velocity when `ticks_left` of the path remain.
 pub fn Blend.at(self, ticks_left: Size) -> (Int, F64) {
-  claim if ticks_left == 0 { result.0 == @to.position }
+  claim if ticks_left == 0 { result.0 == @target }
 
-  if ticks_left == 0 { return (@to.position, @to.velocity) }
-  left = F64(ticks_left)
+  if ticks_left == 0 { return (@target, @to.velocity) }
+  left = F64(if @is_run_up { ticks_left - 1 } else { ticks_left })
   if left < @ramp_ticks {
     velocity = @to.velocity + (@cruise - @to.velocity) * left / @ramp_ticks
     return (shifted(@to.position, -left * (velocity + @to.velocity) / 2.0), velocity)
   }
 
-  elapsed = F64(@ticks) - left
+  elapsed = F64(@ticks - ticks_left)
   ramped = min(elapsed, @ramp_ticks)
   velocity = @from.velocity + (@cruise - @from.velocity) * ramped / @ramp_ticks
   distance = ramped * (@from.velocity + velocity) / 2.0 + (elapsed - ramped) * @cruise

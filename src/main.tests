@@ -175,8 +175,8 @@ test "a model may think for minutes while the rig holds" {
     }
 
     _ = send("model", "step 2 640\n")
-    play_ticks(17, 22)
-    expect receive("model") == "force 2 2200 tick=22 guessed=6 held=6 error=-160 gap=-120\n"
+    play_ticks(17, 23)
+    expect receive("model") == "force 2 2300 tick=23 guessed=6 held=6 error=-160 gap=-120\n"
   })
 }
 
@@ -406,8 +406,11 @@ fn play_jolted_run(step_count: Int, jolt: Int) -> Text {
     }
 
     _ = send("model", "step {step} {target}\n")
-    play_ticks(tick + 1, 4 * step)
-    tick = 4 * step
+    loop {
+      tick += 1
+      if play_ticks(tick, tick).ends_with(" arrive\n") { break }
+    }
+
     targets.push(target)
   }
 

@@ -23,7 +23,7 @@ type Plan = blend(Blend) | approach(Approach)
 
 fn Plan.target(self) -> Position {
   match self {
-    :blend(blend) => blend.to.position
+    :blend(blend) => blend.target
     :approach(path) => path.target
   }
 }
@@ -100,7 +100,7 @@ pub spec fn Motion.max_ticks_per_move(self) -> Int {
     return planned + approach.max_ticks_to_creep(limits, limit)
   }
 
-  max(@pace.step_ticks, @pace.guess_ticks) + 2 * limits.ticks_to_cover(limits.high - limits.low)
+  max(@pace.step_ticks, @pace.guess_ticks) + 2 * limits.ticks_to_cover(limits.high - limits.low) + 1
 }
 
 // Sets off for the model's next target, from wherever the rig is and at the velocity that it has.
@@ -130,13 +130,7 @@ pub fn Motion.head_for(edit self, target: Position, held_ticks: Size = 0, is_sto
     @ticks_left = path.ticks
     @plan = :approach(path)
   } else {
-    // A short guess has done part of the step, so the rest keeps to the schedule. A long one may
-    // have strayed far, so it gets as long to come back as it took to go.
-    wanted_ticks = max(@pace.step_ticks - @guessed_ticks, @guessed_ticks)
-
-    from = Waypoint { position: @position(), velocity: @velocity }
-    to = Waypoint { position: target, velocity: @trend.passing_velocity(limits, @pace.step_ticks) }
-    blend = Blend(from, to, wanted_ticks, limits, @pace.step_ticks)
+    blend = @blend_to_latest(needs_stride: not is_stop and (@guessed_ticks > 0 or held_ticks > 0))
     @ticks_left = blend.ticks
     @plan = :blend(blend)
   }
@@ -144,6 +138,27 @@ pub fn Motion.head_for(edit self, target: Position, held_ticks: Size = 0, is_sto
   @is_stop = is_stop
   @guessed_ticks = 0
   @remainder = 0.0
+}
+
+// Plans the way to the trend's latest target, for a rig with no limit on acceleration.
+fn Motion.blend_to_latest(self, needs_stride: Bool) -> Blend {
+  proved require @actuator.limits.is_in_travel(@trend.latest)
+
+  (limits, step_ticks) = (@actuator.limits, @pace.step_ticks)
+  from = Waypoint { position: @position(), velocity: @velocity }
+  to = Waypoint { position: @trend.latest, velocity: @trend.passing_velocity(limits, step_ticks) }
+
+  // A short guess has done part of the step, so the rest keeps to the schedule. A long one may have
+  // strayed far, so it gets as long to come back as it took to go.
+  wanted_ticks = max(step_ticks - @guessed_ticks, @guessed_ticks)
+  blend = Blend(from, to, wanted_ticks, limits, step_ticks)
+  if not needs_stride or @trend.allows_stride(blend.last_stride(), limits, step_ticks) {
+    return blend
+  }
+
+  // A blend only reaches its velocity as its last tick ends, so have it do that a tick earlier.
+  run_up = @trend.run_up(limits, step_ticks)
+  Blend(from, run_up, wanted_ticks, limits, step_ticks).as_run_up_to(to.position)
 }
 
 // Moves on by one tick, whose target is then `position()`.
@@ -179,18 +194,17 @@ fn Motion.follow(edit self, blend: Blend) -> Mode {
   proved require @actuator.limits.max_change is none
 
   // A target in the travel is always reached: the plan runs out, and then the distance does.
-  claim if result is :move and @actuator.limits.is_in_travel(blend.to.position) {
+  claim if result is :move and @actuator.limits.is_in_travel(blend.target) {
     @ticks_left < old @ticks_left
       or (@ticks_left == 0
-        and (blend.to.position - @position()).abs()
-          < (blend.to.position - (old self).position()).abs())
+        and (blend.target - @position()).abs() < (blend.target - (old self).position()).abs())
   }
 
   if @ticks_left > 0 { @ticks_left -= 1 }
   (wanted, velocity) = blend.at(@ticks_left)
   @actuator.move_toward(wanted)
   @velocity = velocity
-  if @ticks_left > 0 or @position() != blend.to.position { return :move }
+  if @ticks_left > 0 or @position() != blend.target { return :move }
   @plan = none
   :arrive
 }

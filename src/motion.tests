@@ -56,7 +56,7 @@ test "when the model is late, the rig extends the curve, slows, holds and blends
   expect motion.ticks(3) == [(:extend, 1690), (:extend, 1960), (:extend, 2250)]
   expect motion.ticks(3) == [(:slow, 2500), (:slow, 2650), (:slow, 2700)]
   expect motion.ticks(1000).all(tick => tick == (:hold, 2700))
-  expect motion.go_to(2560) == [2671, 2585, 2470, 2355, 2349, 2560]
+  expect motion.go_to(2560) == [2652, 2508, 2315, 2123, 2058, 2250, 2560]
 }
 
 test "a short delay costs no time, and a right guess leaves no mark" {
@@ -69,7 +69,10 @@ test "ticks that were spent holding aren't made up" {
   guess_ticks = each(0, 1, 2)
   var motion = on_a_parabola(guess_ticks)
   _ = motion.ticks(2)
-  expect motion.go_to(2560).size == 4 - guess_ticks
+
+  // The last tick is the one that has the curve's stride.
+  path = motion.go_to(2560, held: 2 - guess_ticks)
+  expect path.size == 4 - guess_ticks + 1 and last_stride(path) == 310
 }
 
 test "with no guessing allowed, the rig holds at the last target" {

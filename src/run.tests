@@ -46,9 +46,9 @@ test "a guess that happens to pass the target doesn't supply the force" {
 
   run.play(9)  // Tick 13 is at 1690. The curve leads to 2560, and the rig holds at 2700.
   run.request(4, 1690)
-  run.play(6)
+  run.play(7)
   delay = Delay { guessed_ticks: 6, held_ticks: 3, error: 2560 - 1690, gap: 2700 - 1690 }
-  expect run.step(4) == Step { target: 1690, tick: 27, force: 2700, delay }
+  expect run.step(4) == Step { target: 1690, tick: 28, force: 2800, delay }
 }
 
 test "a late step isn't guessed if the rig allows no guessing" {
