@@ -944,3 +944,12 @@ test "a late step that the guess has passed arrives moving the model's way" {
     expect force == "force 6 480 tick={path.size - 1} guessed=3 held=0 error=0 gap=200000\n"
   })
 }
+
+test "the rig carries straight on to a step that comes in time, if its guess is right" {
+  late = each(6..=9)
+  with_relay(() => {
+    (path, force) = play_late_ramp(10, 20, late)
+    expect path[50..] == List.filled_by(11, at => 5_000_000 + at * 100_000)
+    expect force.starts_with("force 6 480 tick=60 guessed={late} held=0 error=0 ")
+  })
+}
