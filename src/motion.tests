@@ -394,6 +394,73 @@ test "any late step has the curve's stride, or a slower one if it must, for two 
   }
 }
 
+test "a sway turns the rig round no more than twice as often as the model, if its steps are in time" {
+  late = each(7, 8, 9)
+  var motion = motion_at_zero(large, 10, 20)
+  var path = [0] + motion.go_to(sway(10))
+  for step in 2..=300 { path.extend(motion.go_late(late, sway(10 * step))[1..]) }
+
+  var headings = List.filled_by(path.size - 1, at => (path[at + 1] - path[at]).sign())
+  headings.retain(heading => heading != 0)
+  headings.dedup()
+  expect headings.size - 1 <= 12 and path.size - 1 <= 3050
+}
+
+type Percent = Int where -100 <= it <= 100
+
+test "any step that comes in time for a close guess arrives when it's due, along the curve" (
+  rises: [i16; 2],
+  ticks: [FewTicks; 3],
+  percent: Percent,
+) {
+  (late, left) = (1 + ticks[0], 1 + ticks[1] / each(1, 20))
+  step_ticks = late + left
+  var motion = motion_at_zero(roomy, step_ticks, 2 * late + ticks[2])
+  var targets: List<Int> = [0, Int(rises[0]), Int(rises[0]) + rises[1]]
+  for target in targets { _ = motion.go_to(target) }
+
+  // The step's own tolerance is no less than this. Rounding may take the last nanometer.
+  error = left * (Int(rises[1]).abs() / (10 * step_ticks)) * percent / 100
+  target = 3 * targets[2] - 3 * targets[1] - error
+  targets.push(target)
+  path = motion.go_late(late, target)
+  expect path.size - 1 == step_ticks
+
+  speed = stride_and_speed(targets, step_ticks).1
+  bend = F64(target - 2 * targets[2] + targets[1]) / F64(step_ticks * step_ticks)
+  for tick in late + 1..=step_ticks {
+    wanted = stride_and_speed(targets, step_ticks).0 - bend * F64(step_ticks - tick)
+    expect (F64(path[tick] - path[tick - 1]) - wanted).abs() <= 0.4 * F64(speed) + 2.0
+  }
+}
+
+// Random targets are seldom near a guess. These are, right up to the top speed and the travel's
+// ends.
+test "a rig that carries on from a close guess is still smooth, and never cut short" (
+  steps: [(Percent, FewTicks)],
+  first: Percent,
+  extra_step_ticks: AnyTicks,
+  reach: Reach,
+  max_per_tick: TopSpeed,
+) {
+  (step_ticks, end) = (1 + extra_step_ticks, reach * max_per_tick)
+  var trend = Trend.at_rest(0), targets = List<(Position, Size)>()
+  for index, (percent, left) in steps.first_items(16) {
+    target = if index < 3 {
+      (index + 1) * step_ticks * max_per_tick * first / 80
+    } else {
+      trend.predicted_target() + trend.stride_tolerance(step_ticks) * percent / 10
+    }
+
+    trend = trend.followed_by(target.clamp(-end, end))
+    targets.push((trend.latest, max(step_ticks - 1 - left / 6, 0)))
+  }
+
+  limits = Limits { low: -end, high: end, max_per_tick }
+  expect_smooth(limits, Pace { step_ticks, guess_ticks: 2 * step_ticks }, targets)
+  expect_as_planned(limits, Pace { step_ticks, guess_ticks: 2 * step_ticks }, targets)
+}
+
 // The rest is about a rig with a limit on acceleration.
 fn limited(max_change: Speed, step_ticks: StepTicks, guess_ticks: GuessTicks) -> Motion {
   motion_at_zero(Limits { ..roomy, max_change }, step_ticks, guess_ticks)
