@@ -34,7 +34,7 @@
 - The step after a stop is like the first of a run that started there, apart from its number. The curve forgets the earlier targets.
 - A repeated step has to match in `stop` as well as in its target.
 - A guess has no limit on distance but the travel and the speed. With `step=10`, after one step of 1 mm from rest, the rig holds at 2.4 mm with `guess=10`, and at 19 mm with `guess=100`. This happens after the model's last step too, unless that's a stop, and isn't reported.
-- Without `accel`, up to half a step of guessed ticks count toward the step, so it still arrives on schedule. After a longer guess, it takes as many ticks to blend back as were guessed. That lost time isn't made up, and nor is any that's spent holding.
+- Without `accel`, a stop, or a step whose guess isn't close or has begun to slow, takes the rest of the step or as many ticks as were guessed, whichever is more. That lost time isn't made up, and nor is any that's spent holding.
 - A guess follows its parabola for one step at most, and then a straight line. Without `accel`, it takes at least a step to turn round from the top speed, however sharp the parabola. Near an end of the travel it slows early. With `accel`, that waits until the step is due, unless the limit demands it or the parabola's next target is outside the travel.
 - With `guess=0` there's no time to slow down, so the rig stops dead when the model is late. With `accel`, it passes each target slowly enough for that.
 - The rig holds until the first step, and from a stop until the next. Neither of those steps is ever late.

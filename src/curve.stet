@@ -25,7 +25,7 @@ pub fn Trend.predicted_target(self) -> Int { @latest + @rise() + @bend() }
 
 // The velocity with which the rig should pass through the latest target. That's the curve's own,
 // unless it's too fast for the rig, or for the room that's left to speed up and slow down in.
-pub fn Trend.passing_velocity(self, limits: Limits, step_ticks: StepTicks) -> F64 {
+fn Trend.passing_velocity(self, limits: Limits, step_ticks: StepTicks) -> F64 {
   slope = (F64(@rise()) + F64(@bend()) / 2.0) / F64(step_ticks)
   top = @top_passing_speed(limits, step_ticks)
   slope.clamp(-top, top)
@@ -54,7 +54,11 @@ pub fn Trend.allows_stride(self, stride: Int, limits: Limits, step_ticks: StepTi
   min(own - tolerance, slowest) <= F64(stride) <= max(own + tolerance, slowest)
 }
 
-// Where the rig should be a tick before the latest target. `safe_speed` leaves room for that tick.
+pub fn Trend.waypoint(self, limits: Limits, step_ticks: StepTicks) -> Waypoint {
+  Waypoint { position: @latest, velocity: @passing_velocity(limits, step_ticks) }
+}
+
+// Where the rig should be a tick before that. `safe_speed` leaves room for the tick.
 pub fn Trend.run_up(self, limits: Limits, step_ticks: StepTicks) -> Waypoint {
   proved require limits.is_in_travel(@latest)
   claim limits.is_in_travel(result.position)
@@ -156,6 +160,12 @@ pub fn Blend.as_run_up_to(self, target: Position) -> Blend {
 }
 
 pub fn Blend.last_stride(self) -> Int { @target - @at(1).0 }
+
+// One that's planned for half a step or more always is.
+pub fn Blend.is_smooth(self, limits: Limits, step_ticks: StepTicks) -> Bool {
+  change = max((@cruise - @from.velocity).abs(), (@cruise - @to.velocity).abs())
+  change <= @ramp_ticks * max_acceleration(limits, step_ticks)
+}
 
 // The position and the velocity when `ticks_left` of the path remain.
 pub fn Blend.at(self, ticks_left: Size) -> (Int, F64) {

@@ -114,6 +114,7 @@ pub fn Motion.head_for(edit self, target: Position, held_ticks: Size = 0, is_sto
   }
 
   limits = @actuator.limits
+  error = @trend.predicted_target() - target
 
   // A curve that's at rest has no velocity to pass at, and forgets the earlier targets.
   @trend = if is_stop { Trend.at_rest(target) } else { @trend.followed_by(target) }
@@ -130,7 +131,8 @@ pub fn Motion.head_for(edit self, target: Position, held_ticks: Size = 0, is_sto
     @ticks_left = path.ticks
     @plan = :approach(path)
   } else {
-    blend = @blend_to_latest(needs_stride: not is_stop and (@guessed_ticks > 0 or held_ticks > 0))
+    is_late = @guessed_ticks > 0 or held_ticks > 0
+    blend = if is_late and not is_stop { @late_blend(error) } else { @plain_blend() }
     @ticks_left = blend.ticks
     @plan = :blend(blend)
   }
@@ -140,25 +142,49 @@ pub fn Motion.head_for(edit self, target: Position, held_ticks: Size = 0, is_sto
   @remainder = 0.0
 }
 
-// Plans the way to the trend's latest target, for a rig with no limit on acceleration.
-fn Motion.blend_to_latest(self, needs_stride: Bool) -> Blend {
+// The way to the model's latest target, for a rig with no limit on acceleration.
+fn Motion.plain_blend(self) -> Blend {
+  @blend_to(@trend.waypoint(@actuator.limits, @pace.step_ticks), @ticks_to_blend())
+}
+
+// The same for a step that was waited for, which has to arrive with the curve's stride. `error` is
+// the target that the guess was based on, less the real one.
+fn Motion.late_blend(self, error: Int) -> Blend {
   proved require @actuator.limits.is_in_travel(@trend.latest)
 
   (limits, step_ticks) = (@actuator.limits, @pace.step_ticks)
-  from = Waypoint { position: @position(), velocity: @velocity }
-  to = Waypoint { position: @trend.latest, velocity: @trend.passing_velocity(limits, step_ticks) }
-
-  // A short guess has done part of the step, so the rest keeps to the schedule. A long one may have
-  // strayed far, so it gets as long to come back as it took to go.
-  wanted_ticks = max(step_ticks - @guessed_ticks, @guessed_ticks)
-  blend = Blend(from, to, wanted_ticks, limits, step_ticks)
-  if not needs_stride or @trend.allows_stride(blend.last_stride(), limits, step_ticks) {
-    return blend
+  if @ticks_to_carry_on(error) is some(ticks) {
+    direct = @blend_to(@trend.waypoint(limits, step_ticks), ticks)
+    if direct.is_smooth(limits, step_ticks) and @passes_well(direct) { return direct }
   }
 
+  plain = @plain_blend()
+  if @passes_well(plain) { return plain }
+
   // A blend only reaches its velocity as its last tick ends, so have it do that a tick earlier.
-  run_up = @trend.run_up(limits, step_ticks)
-  Blend(from, run_up, wanted_ticks, limits, step_ticks).as_run_up_to(to.position)
+  @blend_to(@trend.run_up(limits, step_ticks), @ticks_to_blend()).as_run_up_to(@trend.latest)
+}
+
+fn Motion.blend_to(self, to: Waypoint, wanted_ticks: StepTicks) -> Blend {
+  from = Waypoint { position: @position(), velocity: @velocity }
+  Blend(from, to, wanted_ticks, @actuator.limits, @pace.step_ticks)
+}
+
+fn Motion.passes_well(self, blend: Blend) -> Bool {
+  @trend.allows_stride(blend.last_stride(), @actuator.limits, @pace.step_ticks)
+}
+
+// The ticks until the step is due, if the guess is still extending and close to the model's curve.
+fn Motion.ticks_to_carry_on(self, error: Int) -> StepTicks? {
+  ticks = try StepTicks.of(@pace.step_ticks - @guessed_ticks)
+  is_close = error.abs() <= ticks * @trend.stride_tolerance(@pace.step_ticks)
+  if is_close and @guessed_ticks <= @pace.guess_ticks / 2 { ticks } else { none }
+}
+
+// A short guess has done part of the step, so the rest keeps to the schedule. A long one may have
+// strayed far, so it gets as long to come back as it took to go.
+fn Motion.ticks_to_blend(self) -> StepTicks {
+  max(@pace.step_ticks - @guessed_ticks, @guessed_ticks)
 }
 
 // Moves on by one tick, whose target is then `position()`.

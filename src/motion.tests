@@ -370,10 +370,9 @@ test "any late step has the curve's stride, or a slower one if it must, for two 
     // A single blend, which pays no heed to its last stride.
     var plain = copy motion
     _ = plain.ticks(late)
-    velocity = plain.trend.followed_by(target).passing_velocity(limits, step_ticks)
     blend = Blend(
       Waypoint { position: plain.position(), velocity: plain.velocity },
-      Waypoint { position: target, velocity },
+      plain.trend.followed_by(target).waypoint(limits, step_ticks),
       max(step_ticks - plain.guessed_ticks, plain.guessed_ticks),
       limits,
       step_ticks,
