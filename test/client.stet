@@ -38,7 +38,10 @@ pub type Rig {
 const usual_declaration = "start position=0 low=-100 high=100 speed=1000 rate=1 step=1 guess=2"
 
 pub fn Rig.start(socket: net.Conn, declaration: Str = usual_declaration) -> Rig {
-  var connection = sign_in(socket, "rig")
+  Rig.declare(sign_in(socket, "rig"), declaration)
+}
+
+pub fn Rig.declare(take connection: Connection, declaration: Str) -> Rig {
   run = ask(edit connection, declaration).strip_prefix("run ")?.to_int() else panic("no run")
   Rig { connection, run }
 }

@@ -43,6 +43,24 @@ pub fn arrive(port: net.Port, greeting: Str) -> net.Conn {
   socket
 }
 
+// Each way that a stranger or an observer can hold memory, from the most to the least.
+pub fn greetings(run: Int) -> List<Text> {
+  (junk, report) = ("x".repeat(60_000), "report {run}\n")
+  [
+    observer_login + report.repeat(2500),
+    observer_login + report,
+    observer_login + junk,
+    "{observer_login}nonsense\n{junk}",
+    observer_login,
+    junk,
+    "login nobody\n{junk}",
+    "nonsense\n{junk}",
+    "GET / HTTP/1.1\r\n{junk}",
+    "x".repeat(500),
+    "",
+  ]
+}
+
 // Keeps dialing until it's signed in, which has to be within 10 seconds.
 pub fn dial(port: net.Port, name: Str) -> net.Conn {
   start = Clock.monotonic()
