@@ -1,4 +1,4 @@
-// Checks that strangers can't take so much memory that a report is forgotten.
+// Checks that strangers and observers can't take so much memory that a report is forgotten.
 import net
 import server/listener { Connection }
 import ./client { Rig, ask, sign_in }
@@ -34,6 +34,18 @@ fn play(port: net.Port) {
   var model = sign_in(model_socket, "model")
   _ = ask(edit model, "join")
   step_in_a_crowd(port, edit rig, edit model, 1, 1500, "")
+  expect_whole_report(edit model, old_run)
+
+  // Whoever comes, and however fast, there's room for 130,000 steps in all.
+  var next = 1501
+  for greeting in crowd.greetings(old_run) {
+    burst = List.filled_by(1000, _ => crowd.arrive(port, greeting))
+    step_in_a_crowd(port, edit rig, edit model, next, next + 799, greeting)
+    next += 800
+    for socket in burst { Net.close(socket) }
+  }
+
+  if next <= 10_000 { panic("too few steps were tried") }
   expect_whole_report(edit model, old_run)
 }
 
