@@ -19,6 +19,7 @@
 13. Once a stop has arrived, the rig's target doesn't change until the model sends another step.
 14. A run with no `stop` and no late step gets exactly the targets and lines that it did before there were stops, or rules for a late step's stride.
 15. A late step's force is measured at the model's speed and in its direction, where the rig's limits allow.
+16. No stranger or observer can end the live run, or keep out a rig or a model that keeps dialing.
 
 ## Other rules
 - The rig allows the number of guessed ticks, when it declares its travel and speed. The ticks spent slowing down count toward that number.
@@ -45,4 +46,5 @@
 - A report's `behind` covers the steps that had a force when it was asked for.
 - Nothing is saved, so no report outlives the relay. The model gets each step's figures with its force.
 - The steps of all those runs share the relay's memory. When the live run has nearly filled it alone, new steps are refused and the rig slows to a hold.
+- The rig's and the model's connections take places too, and are never made to give them up. So a model that leaves connections open can fill the relay.
 - Memory comes back in blocks that short runs share, so one step may cost several runs of a few hundred steps each.

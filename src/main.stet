@@ -11,6 +11,7 @@ import server/config
 import server/listener
 import ./lab
 import ./model_talk
+import ./observers { Observers }
 import ./rig_talk
 import ./talk
 
@@ -33,7 +34,7 @@ fn main() {
     fail config.invalid("TOKENS", "needs a token for rig and one for model")
   }
 
-  with lab.Shared = lab.new() {
+  with lab.Shared = lab.new(), Observers = observers.new(talk.options.effective_max_connections()) {
     has_listened = listener.serve(
       address.host,
       address.port,

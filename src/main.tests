@@ -953,3 +953,34 @@ test "the rig carries straight on to a step that comes in time, if its guess is 
     expect force.starts_with("force 6 480 tick=60 guessed={late} held=0 error=0 ")
   })
 }
+
+// The rest is about crowds. Only the scripts in test/ can show what they do to memory.
+test "of observers who sign in at once, 16 get in, and each that leaves makes way for one more" {
+  leaving = each("", "nonsense\n", "{"x".repeat(600)}\n")
+  line = "login {token_of("ann")}\n"
+  with_relay(() => {
+    replies = simulate(only: [], () => tasks.map_index(20, i => send("ann-{i}", line)))
+    expect replies.count(reply => reply == "welcome ann\n") == 16
+    expect replies.count(reply => reply == "end try_later\n") == 4
+    start_rig()
+    join_model()
+
+    first = replies.find("welcome ann\n") else panic("none got in")
+    if leaving == "" {
+      close("ann-{first}")
+    } else {
+      expect last_words("ann-{first}", leaving) == "end bad_line\n"
+    }
+
+    login("next", "ann")
+    expect last_words("last", line) == "end try_later\n"
+  })
+}
+
+test "a client may take its time to sign in while there's room" {
+  with_relay(() => {
+    expect send("rig", "login ") == ""
+    wait(50s)
+    expect send("rig", "{token_of("rig")}\n") == "welcome rig\n"
+  })
+}

@@ -12,13 +12,13 @@ pub spec fn was_asked_for(wanted: RunId?) -> Bool {
   last protocol.next_line returned line and protocol.parse_model_command(line) == :report(wanted)
 }
 
-// An observer can only ask for reports.
+// An observer can only ask for reports. Returns when it sends any other line.
 pub fn serve_observer(edit connection: Connection) {
   claim before send(_, wanted) { was_asked_for(wanted) }
 
   loop {
-    some(:report(id)) = protocol.parse_model_command(protocol.next_line(edit connection))
-      else return connection.send("end bad_line\n")
+    some(:report(id)) =
+      protocol.parse_model_command(protocol.next_line(edit connection)) else return
     send(edit connection, id)
     turns.give_way_if_backlogged(edit connection)
   }

@@ -51,12 +51,14 @@ fn measure_in_a_crowd(port: net.Port, old_run: Int) {
   while rig.tick() != "arrive" {}
   if not read_line(edit model).starts_with("force 1 {rig.ticks} ") { panic("no force") }
   if rig.tick() != "hold" { panic("the rig didn't hold") }
+  if not ask(edit model, "join {old_run}").starts_with("run ") { panic("memory wasn't full") }
+  rig.end_run()
 }
 
 fn main() {
   crowd.with_small_relay(port => {
     old_run = crowd.play_old_run(port, Int.max_value(), is_late: true)
-    for greeting in crowd.greetings(old_run) { outlast(port, greeting) }
     measure_in_a_crowd(port, old_run)
+    for greeting in crowd.greetings(old_run) { outlast(port, greeting) }
   })
 }
