@@ -7,6 +7,24 @@ import ./crowd
 
 const declaration = "{crowd.large_rig} step=1 guess=0"
 
+// The network may split any line, and hold up the rest of it.
+fn pause_in_lines(port: net.Port, greeting: Str) {
+  (rig_socket, model_socket) = (crowd.dial(port, "rig"), crowd.dial(port, "model"))
+  var rig = listener.wrap_outgoing(rig_socket.id(), 30s)
+  var model = listener.wrap_outgoing(model_socket.id(), 30s), sockets = List<net.Conn>()
+  run = ask(edit rig, declaration)
+  _ = Net.write(rig_socket, "tic")
+  _ = Net.write(model_socket, "jo")
+  for _ in 0..100 {
+    sockets.push(crowd.arrive(port, greeting))
+    _ = tasks.sleep(5ms)
+  }
+
+  if ask(edit rig, "k 1") != "target 1 0 hold" { panic("the rig was cut off") }
+  if not ask(edit model, "in").starts_with("{run} ") { panic("the model was cut off") }
+  if ask(edit rig, "goodbye") != "end bad_line" { panic("the run didn't end") }
+}
+
 // The rig and a model dial in while the crowd is there, and its members keep sending.
 fn outlast(port: net.Port, greeting: Str) {
   socket = crowd.dial(port, "rig")
@@ -59,6 +77,9 @@ fn main() {
   crowd.with_small_relay(port => {
     old_run = crowd.play_old_run(port, Int.max_value(), is_late: true)
     measure_in_a_crowd(port, old_run)
-    for greeting in crowd.greetings(old_run) { outlast(port, greeting) }
+    for greeting in crowd.greetings(old_run) {
+      outlast(port, greeting)
+      pause_in_lines(port, greeting)
+    }
   })
 }
