@@ -984,3 +984,31 @@ test "a client may take its time to sign in while there's room" {
     expect send("rig", "{token_of("rig")}\n") == "welcome rig\n"
   })
 }
+
+test "a line may come in parts, but not be too long or left unfinished" {
+  (name, start, reply) = each(
+    ("rig", "tick 1\nti", "target 1 0 hold\n"),
+    ("model", "step 1 0\njo", "error not_joined\n"),
+  )
+  (rest, reason) = each(("", "silent"), ("x".repeat(512), "bad_line"))
+  with_relay(() => {
+    if name == "rig" { start_rig() } else { login(name, name) }
+    for part in [start[..3], start[3..5]] {
+      expect send(name, part) == ""
+      wait(50s)
+    }
+
+    expect send(name, start[5..]) == reply
+    if rest == "" { wait(61s) }
+    expect last_words(name, rest) == "end {reason}\n"
+  })
+}
+
+test "a shutdown tells a rig that's partway through a line" {
+  with_relay(() => {
+    start_rig()
+    expect send("rig", "tic") == ""
+    send_sigterm()
+    expect last_words("rig", "") == "end shutdown\n"
+  })
+}

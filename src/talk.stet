@@ -49,6 +49,7 @@ pub fn handle_connection(edit connection: Connection, tokens: config.Tokens) {
   }
 
   if name is not "rig" | "model" { return serve_observer(edit connection, name) }
+  connection.evict_when_full = :never  // protocol.next_line goes by this too.
   connection.send("welcome {name}\n")
   if name == "rig" { rig_talk.serve(edit connection) } else { model_talk.serve(edit connection) }
 }
