@@ -744,6 +744,17 @@ test "the lowest limit reaches every step" {
   })
 }
 
+test "an overdue step doesn't leave the curve's velocity to save one tick of two" {
+  with_relay(() => {
+    var bench = Bench(limited.replace("guess=30 accel=10000000000", "guess=10 accel=1000000000000"))
+    for step in 1..=5 { bench.step(step * 1_000_000) }
+    bench.play(30)
+    bench.step(5_830_000)
+    expect send("model", "step 6 5830000\n")
+      == "force 6 8200 tick=82 guessed=10 held=20 error=170000 gap=-80004 stride=75350 behind=22\n"
+  })
+}
+
 // The rest is about stops.
 const small_rig = "start position=0 low=-5000 high=5000 speed=500000 rate=1000 step=2 guess=2\n"
 
