@@ -618,6 +618,35 @@ test "a limited rig keeps every promise, and arrives within README.md's bound" (
   }
 }
 
+test "a limited rig only leaves the curve's stride to be on time, or to more than halve its ticks" (
+  steps: [(Near, FewTicks)],
+  extra_step_ticks: FewTicks,
+  guess_ticks: FewTicks,
+  limit: AnyLimit,
+) {
+  step_ticks = 1 + extra_step_ticks / 6
+  var motion = limited(limit, step_ticks, guess_ticks / 6)
+  _ = motion.go_to(0)
+  for (rise, wait) in steps.first_items(12) {
+    (late, target) = (wait / 3, motion.position() + rise)
+    pass = Pass {
+      target,
+      stride: motion.trend.followed_by(target).stride(0, roomy, step_ticks),
+      tolerance: 0,
+      most: (guess_ticks / 6 + 1) * limit,
+    }
+
+    var waiting = copy motion
+    _ = waiting.ticks(late)
+    exact_ticks = Approach(waiting.actuator, limit, pass, max(step_ticks - late, 1)).ticks
+    path = motion.go_late(late, target)
+    ticks = path.size - 1 - late
+    expect last_stride(path) == pass.stride.clamp(-pass.most, pass.most)
+      or late + ticks == step_ticks
+      or 2 * ticks < exact_ticks
+  }
+}
+
 test "a low limit crosses the longest travel within 200,000 ticks" {
   end = 100_000_000_000
   limits = Limits { low: -end, high: end, max_per_tick: 1_000_000_000, max_change: 100 }
