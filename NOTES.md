@@ -1,7 +1,7 @@
 # Notes
 
 ## Open questions
-- With `accel`, may a stop arrive while the rig is still moving, if that keeps it on time? For now it may not. Its `stride` is always 0, so that its force is measured at rest, and a step that follows at once starts from rest, as a run's first does. So the rig is at the target a tick before `arrive`, which can put a stop one tick further behind.
+None.
 
 ## Rules that must always hold
 1. The rig is never sent a target outside the travel that it declared.
@@ -32,6 +32,7 @@
 - With `accel`, near an end of the travel, the rig passes more slowly if it has no room to run up to the curve's stride, as it does if it has no room to stop.
 - The rig may turn back before it arrives. A damper's force depends on its speed, so the rig passes each target but a stop's at the velocity of the model's curve. If a guess has stopped near the target or beyond it, the rig backs up for a run at it. A model that jumps and then stands still is overshot, inside the travel, unless the jump is a stop.
 - The rig slows for a stop, and goes straight there if it was holding. If it was moving, it may first speed up to keep to the schedule, or go past a target that's near and come back.
+- With `accel`, a stop always arrives at rest, even if that puts it a tick further behind.
 - The step after a stop is like the first of a run that started there, apart from its number. The curve forgets the earlier targets.
 - A repeated step has to match in `stop` as well as in its target.
 - A guess has no limit on distance but the travel and the speed. With `step=10`, after one step of 1 mm from rest, the rig holds at 2.4 mm with `guess=10`, and at 19 mm with `guess=100`. This happens after the model's last step too, unless that's a stop, and isn't reported.

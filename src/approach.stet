@@ -86,11 +86,15 @@ pub type Approach {
   change: Speed,  // as much of the limit as it needs
 }
 
-// Plans the gentlest move that takes `wanted_ticks`, or else as few more as the limits allow.
-pub fn Approach.new(rig: Actuator, limit: Speed, pass: Pass, wanted_ticks: Ticks) -> Approach {
-  claim result.target == pass.target and result.limit == limit and result.ticks >= wanted_ticks
-  claim result.ticks <= max(wanted_ticks, ticks_for_any_move(rig.limits, limit))
+// It's 0 or less for a step that can no longer be on time.
+pub type TicksUntilDue = Int where it <= 1_000_000_000_000
 
+// Plans the gentlest move that arrives when it's due, or else as soon after as the limits allow.
+pub fn Approach.new(rig: Actuator, limit: Speed, pass: Pass, due_in: TicksUntilDue) -> Approach {
+  claim result.target == pass.target and result.limit == limit and result.ticks >= due_in
+  claim result.ticks <= max(due_in, ticks_for_any_move(rig.limits, limit))
+
+  wanted_ticks: Ticks = max(due_in, 1)
   most_ticks = max(wanted_ticks, ticks_for_any_move(rig.limits, limit))
   wanted = Course {
     distance: pass.target - rig.position,
@@ -107,7 +111,7 @@ pub fn Approach.new(rig: Actuator, limit: Speed, pass: Pass, wanted_ticks: Ticks
     pass.safe_stride(pass.tolerance, rig.limits, limit),
     most_ticks,
   )
-  course = if close.ticks == wanted_ticks or 2 * close.ticks < exact.ticks { close } else { exact }
+  course = if close.ticks == due_in or 2 * close.ticks < exact.ticks { close } else { exact }
   change = search.nearest(1, limit, change => {
     gentler = Course { ..course, change }
     gentler.is_possible() and gentler.stays_in_travel(rig.limits, pass.target)

@@ -9,8 +9,8 @@ fn exactly(target: Position, stride: Stride) -> Pass {
 }
 
 // Plans a move and makes it. The Actuator must never have to step in. Returns its strides.
-fn approach(edit rig: Actuator, pass: Pass, wanted_ticks: Ticks) -> List<Int> {
-  plan = Approach(rig, rig.limits.max_change else panic("it has no limit"), pass, wanted_ticks)
+fn approach(edit rig: Actuator, pass: Pass, due_in: TicksUntilDue) -> List<Int> {
+  plan = Approach(rig, rig.limits.max_change else panic("it has no limit"), pass, due_in)
   var strides = List<Int>()
   for ticks_left in reverse 1..=plan.ticks {
     stride = plan.next_stride(rig, ticks_left)
@@ -87,10 +87,11 @@ fn can_come_to_rest(start: Int, first: Int, limits: Limits, limit: Int) -> Bool 
 
 type Small = Int where 0 <= it <= 40
 type Few = Int where 1 <= it <= 9
+type Due = Int where -2 <= it <= 9
 type Slope = Int where -10 <= it <= 10
 
 test "each move has the stride and the ticks that a search of all paths finds" (
-  moves: [(Small, Slope, Few, Few)],
+  moves: [(Small, Slope, Few, Due)],
   travel: Small,
   max_per_tick: Few,
   few: Few,

@@ -127,7 +127,7 @@ pub fn Motion.head_for(edit self, target: Position, held_ticks: Size = 0, is_sto
     }
 
     ticks_until_due = @pace.step_ticks - @guessed_ticks - held_ticks
-    path = Approach(@actuator, limit, pass, max(ticks_until_due, 1))
+    path = Approach(@actuator, limit, pass, ticks_until_due)
     @ticks_left = path.ticks
     @plan = :approach(path)
   } else {

@@ -638,7 +638,7 @@ test "a limited rig only leaves the curve's stride to be on time, or to more tha
 
     var waiting = copy motion
     _ = waiting.ticks(late)
-    exact_ticks = Approach(waiting.actuator, limit, pass, max(step_ticks - late, 1)).ticks
+    exact_ticks = Approach(waiting.actuator, limit, pass, step_ticks - late).ticks
     path = motion.go_late(late, target)
     ticks = path.size - 1 - late
     expect last_stride(path) == pass.stride.clamp(-pass.most, pass.most)
