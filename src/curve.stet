@@ -47,11 +47,11 @@ fn Trend.passing_stride(self, limits: Limits, step_ticks: StepTicks) -> Int {
 
 // Whether a late step may arrive with this stride, which has to be within the tolerance of the
 // curve's. Where the rig can't pass that fast, it may be slower in the same direction.
-pub fn Trend.allows_stride(self, stride: Int, limits: Limits, step_ticks: StepTicks) -> Bool {
+pub fn Trend.allows_stride(self, stride: F64, limits: Limits, step_ticks: StepTicks) -> Bool {
   (own, tolerance) = (-@offset_at(-1.0, step_ticks), F64(@stride_tolerance(step_ticks)))
   passing = F64(@passing_stride(limits, step_ticks))
   slowest = passing - passing.clamp(-tolerance, tolerance)
-  min(own - tolerance, slowest) <= F64(stride) <= max(own + tolerance, slowest)
+  min(own - tolerance, slowest) <= stride <= max(own + tolerance, slowest)
 }
 
 pub fn Trend.waypoint(self, limits: Limits, step_ticks: StepTicks) -> Waypoint {
@@ -159,7 +159,7 @@ pub fn Blend.as_run_up_to(self, target: Position) -> Blend {
   Blend { ..self, is_run_up: true, target, ticks: @ticks + 1 }
 }
 
-pub fn Blend.last_stride(self) -> Int { @target - @at(1).0 }
+pub fn Blend.last_stride(self) -> F64 { F64(@target) - F64(@at(1).0) }
 
 // One that's planned for half a step or more always is.
 pub fn Blend.is_smooth(self, limits: Limits, step_ticks: StepTicks) -> Bool {

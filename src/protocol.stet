@@ -12,9 +12,12 @@ const max_line_size = 512
 
 pub fn next_line(edit connection: Connection) -> Text {
   // No line is skipped or altered.
-  claim Connection.read_line.calls.size == 1
   claim if succeeds {
-    last Connection.read_line returned bytes and result == bytes.utf8_lossy()
+    Connection.read_line.calls.size == 1
+      and last Connection.read_line returned bytes
+      and result == bytes.utf8_lossy()
+  } else {
+    connection.consumed == old connection.consumed
   }
 
   connection.mark_idle()  // A shutdown doesn't wait for a connection that is between requests.
