@@ -17,7 +17,7 @@ None.
 11. A rig that declares `accel` is never asked for more, whatever the model sends and however late. That never costs it any of the rules above.
 12. With `accel`, no step arrives before it's due, and `stride` and `behind` agree with the targets that the rig was sent.
 13. Once a stop has arrived, the rig's target doesn't change until the model sends another step.
-14. A run with no `stop` and no late step gets exactly the targets and lines that it did before there were stops, or rules for a late step's stride.
+14. A run whose steps are never late gets exactly the targets and lines that it did before there were rules for a late step's stride. If it has no `stop`, they're also those from before there were stops.
 15. A late step's force is measured at the model's speed and in its direction, where the rig's limits allow.
 16. No stranger or observer can end the live run, or keep out a rig or a model that keeps dialing.
 
@@ -37,6 +37,7 @@ None.
 - A repeated step has to match in `stop` as well as in its target.
 - A guess has no limit on distance but the travel and the speed. With `step=10`, after one step of 1 mm from rest, the rig holds at 2.4 mm with `guess=10`, and at 19 mm with `guess=100`. This happens after the model's last step too, unless that's a stop, and isn't reported.
 - Without `accel`, a stop, or a step whose guess isn't close or has begun to slow, takes the rest of the step or as many ticks as were guessed, whichever is more. That lost time isn't made up, and nor is any that's spent holding.
+- On a rig whose top speed is a few nanometers a tick, rounding can keep a close guess from carrying on.
 - A guess follows its parabola for one step at most, and then a straight line. Without `accel`, it takes at least a step to turn round from the top speed, however sharp the parabola. Near an end of the travel it slows early. With `accel`, that waits until the step is due, unless the limit demands it or the parabola's next target is outside the travel.
 - With `guess=0` there's no time to slow down, so the rig stops dead when the model is late. With `accel`, it passes each target slowly enough for that.
 - The rig holds until the first step, and from a stop until the next. Neither of those steps is ever late.

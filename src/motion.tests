@@ -405,6 +405,23 @@ test "a sway turns the rig round no more than twice as often as the model, if it
   expect headings.size - 1 <= 12 and path.size - 1 <= 3050
 }
 
+test "a right guess carries on at any speed up to the top, in either direction" {
+  (rise, late) = (each(7, 1_000_003, 4_999_990, 5_000_000) * each(1, -1), each(1..=9))
+  var motion = motion_at_zero(large, 10, 20)
+  for step in 1..=5 { _ = motion.go_to(step * rise) }
+  path = motion.go_late(late, 6 * rise)
+  expect path.size - 1 == 10
+  for tick, position in path { expect (position - 5 * rise - tick * rise / 10).abs() <= 1 }
+}
+
+test "a guess that's just too far off, or has begun to slow, blends back for as long as it went" {
+  (guess_ticks, target, ticks) = each((14, 6_030_000, 3), (14, 6_032_000, 8), (13, 6_000_000, 8))
+  var motion = motion_at_zero(large, 10, guess_ticks)
+  for step in 1..=5 { _ = motion.go_to(step * 1_000_000) }
+  _ = motion.ticks(7)
+  expect motion.go_to(target).size == ticks  // Those of 8 have a run-up.
+}
+
 type Percent = Int where -100 <= it <= 100
 
 test "any step that comes in time for a close guess arrives when it's due, along the curve" (
