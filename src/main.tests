@@ -1023,3 +1023,12 @@ test "a shutdown tells a rig that's partway through a line" {
     expect last_words("rig", "") == "end shutdown\n"
   })
 }
+
+test "however much memory there is, strangers hold 1,024 places at most, and give way to the rig" {
+  with_relay(() => {
+    replies = tasks.map_index(1030, i => send("stranger-{i}", "login "))
+    expect replies.count(reply => reply == "") == 1024
+    start_rig()
+    join_model()
+  })
+}

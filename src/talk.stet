@@ -14,6 +14,7 @@ import ./rig_talk
 // The listener gives connections half of the memory, but steps may already have 70% of it. So this
 // says that each takes several times the 80 KB that it can, which leaves a place for each 512 KB.
 pub const options: listener.Options = listener.Options {
+  max_connections: 1024,  // The rig's tick may have to wait while they all hang up at once.
   files_per_connection: 0,
   memory_per_connection: 256 << 10,
   shutdown_timeout: 4s,
