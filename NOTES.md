@@ -6,47 +6,40 @@ None.
 ## Rules that must always hold
 1. The rig is never sent a target outside the travel that it declared.
 2. The rig is never asked to move faster than the speed that it declared.
-3. The rig gets a target for every tick, whatever the model does.
+3. The rig gets a target for every tick, whatever the model does, and even while old runs are forgotten.
 4. The model gets exactly one force for each step, measured when the rig was commanded to that step's target.
 5. Guessing stops after the allowed number of ticks, and the rig then stands still until the model answers.
 6. The report names every step that was guessed, and no other, and says how far off each guess was.
 7. A step that's accepted is reached, if the rig keeps ticking.
 8. A step from a model that joined an earlier run never moves the rig, even across a restart.
 9. A live step is never refused for memory while an ended run is kept.
-10. The live run loses no force and no line of its report, and its rig gets every tick's target, while old runs are forgotten.
+10. The live run loses no force and no line of its report while old runs are forgotten.
 11. A rig that declares `accel` is never asked for more, whatever the model sends and however late. That never costs it any of the rules above.
 12. With `accel`, no step arrives before it's due, and `stride` and `behind` agree with the targets that the rig was sent.
 13. Once a stop has arrived, the rig's target doesn't change until the model sends another step.
-14. A run whose steps are never late gets exactly the targets and lines that it did before there were rules for a late step's stride. If it has no `stop`, they're also those from before there were stops.
-15. A late step's force is measured at the model's speed and in its direction, where the rig's limits allow.
-16. No stranger or observer can end the live run, or keep out a rig or a model that keeps dialing.
+14. A late step's force is measured at the model's speed and in its direction, where the rig's limits allow.
+15. No stranger or observer can end the live run, or keep out a rig or a model that keeps dialing.
 
 ## Other rules
-- The rig allows the number of guessed ticks, when it declares its travel and speed. The ticks spent slowing down count toward that number.
-- A target outside the travel is refused, never clipped, and the model may send another under the same number.
-- A step that can't be reached in time at the declared speed and acceleration takes more ticks, which the model can see from the tick that comes with each force.
-- Without `accel`, the rig doesn't catch up after a hold, since that would drive the damper well above the model's speed. So with `step=10 guess=2`, a step that's 5 ticks late arrives 3 ticks behind schedule, or more if it needs a run-up.
-- Without `accel`, changes of speed are spread over part of a step. With it, each move uses the least acceleration that arrives at its tick, in whole nanometers.
-- With `accel`, a rig that's behind uses all of its limit, to arrive as soon as it can. So after a stall, a high limit means a sharp move, even on a gentle curve.
-- With `accel`, held ticks count toward a step as guessed ones do, so the rig may go well above the model's speed between targets to arrive when it's due.
-- With `accel`, near an end of the travel, the rig passes more slowly if it has no room to run up to the curve's stride, as it does if it has no room to stop.
-- The rig may turn back before it arrives. A damper's force depends on its speed, so the rig passes each target but a stop's at the velocity of the model's curve. If a guess has stopped near the target or beyond it, the rig backs up for a run at it. A model that jumps and then stands still is overshot, inside the travel, unless the jump is a stop.
-- The rig slows for a stop, and goes straight there if it was holding. If it was moving, it may first speed up to keep to the schedule, or go past a target that's near and come back.
-- With `accel`, a stop always arrives at rest, even if that puts it a tick further behind.
-- The step after a stop is like the first of a run that started there, apart from its number. The curve forgets the earlier targets.
-- A repeated step has to match in `stop` as well as in its target.
-- A guess has no limit on distance but the travel and the speed. With `step=10`, after one step of 1 mm from rest, the rig holds at 2.4 mm with `guess=10`, and at 19 mm with `guess=100`. This happens after the model's last step too, unless that's a stop, and isn't reported.
-- Without `accel`, a stop, or a step whose guess isn't close or has begun to slow, takes the rest of the step or as many ticks as were guessed, whichever is more. That lost time isn't made up, and nor is any that's spent holding.
-- On a rig whose top speed is a few nanometers a tick, rounding can keep a close guess from carrying on.
+
+### Motion
+- The rig holds until the first step, which is never late.
+- The rig passes each target but a stop's at the velocity of the model's curve, so it may turn back before it arrives. If a guess has stopped near the target or beyond it, the rig backs up for a run at it. A model that jumps and then stands still is overshot, inside the travel, unless the jump is a stop.
+- A guess has no limit on distance but the travel and the speed. With `step=10`, after one step of 1 mm from rest, the rig holds at 2.4 mm with `guess=10`, and at 19 mm with `guess=100`.
 - A guess follows its parabola for one step at most, and then a straight line. Without `accel`, it takes at least a step to turn round from the top speed, however sharp the parabola. Near an end of the travel it slows early. With `accel`, that waits until the step is due, unless the limit demands it or the parabola's next target is outside the travel.
-- With `guess=0` there's no time to slow down, so the rig stops dead when the model is late. With `accel`, it passes each target slowly enough for that.
-- The rig holds until the first step, and from a stop until the next. Neither of those steps is ever late.
-- If the rig is lost before a step is measured, the model gets `error run_ended` in place of the force. That step is still in the report if it was guessed. Guesses after the model's last step belong to no step, and aren't reported.
-- A rig or an observer that's silent for 60 seconds is dropped. A model may be silent for any time, but one that closes its sending side counts as gone.
+- Without `accel`, a step that doesn't carry on from a close guess takes the rest of the step or as many ticks as were guessed, whichever is more, and longer if the declared speed demands it. Lost time isn't made up, and nor is any that's spent holding, since that would drive the damper well above the model's speed. So with `step=10 guess=2`, a step that's 5 ticks late arrives 3 ticks behind schedule, or more if it needs a run-up.
+- Without `accel`, on a rig whose top speed is a few nanometers a tick, rounding can keep a close guess from carrying on.
+- With `accel`, held ticks count toward a step as guessed ones do, and a rig that's behind uses all of its limit. So it may go well above the model's speed between targets, and after a stall a high limit means a sharp move, even on a gentle curve.
+
+### Steps and reports
+- A target outside the travel is refused, never clipped, and the model may send another under the same number.
 - Several connections may sign in as the model. The first target that's accepted for a step stands.
-- Reports, `join ID` and repeated steps cover the live run and the last 16 that had a step, less any that were forgotten to make room. A plain `report` is about the latest of those that has a step.
-- A report's `behind` covers the steps that had a force when it was asked for.
-- Nothing is saved, so no report outlives the relay. The model gets each step's figures with its force.
-- The steps of all those runs share the relay's memory. When the live run has nearly filled it alone, new steps are refused and the rig slows to a hold.
+- If the rig is lost before a step is measured, the model gets `error run_ended` in place of the force. That step is still in the report if it was guessed.
+- A plain `report` is about the latest run that's kept and has a step. A report's `behind` covers the steps that had a force when it was asked for.
+- Nothing is saved, so no report outlives the relay.
+
+### Connections and memory
+- A rig or an observer that's silent for 60 seconds is dropped. A model may be silent for any time, but one that closes its sending side counts as gone.
 - The rig's and the model's connections take places too, and are never made to give them up. So a model that leaves connections open can fill the relay.
+- When the live run has nearly filled the memory alone, its new steps are refused, and the rig slows to a hold.
 - Memory comes back in blocks that short runs share, so one step may cost several runs of a few hundred steps each.
