@@ -1,7 +1,11 @@
 // These tests run the real main on a simulated network and clock.
 import math { tau }
 import tasks
-import server/scenarios { checkpoint, close, kill, send_sigterm, start, wait, write_bytes }
+import server/scenarios { checkpoint, close, kill, send_sigterm, start, wait }
+import ./bench {
+  Rig, first_force, join_model, large_rig, last_words, login, number_in, receive, run_id_in, send,
+  small_rig, token_of, totals, usual_rig,
+}
 
 with scenarios
 
@@ -9,54 +13,6 @@ fn with_relay(scenario: fn()) {
   tokens = ["rig", "model", "ann"].map(name => "{name}:{token_of(name)}").join(",")
   scenarios.run(main, settings: ["--listen", "127.0.0.1:8090", "TOKENS={tokens}"], scenario)
 }
-
-fn token_of(name: Str) -> Text { "0123456789abcdef-{name}" }
-
-// Sends text on the named connection, which stays open, and returns what arrives within a second.
-fn send(connection: Str, text: Str) -> Text {
-  write_bytes(connection, text, 1s).bytes().utf8_lossy()
-}
-
-fn receive(connection: Str) -> Text { send(connection, "") }
-
-// Returns the last thing that the relay says, after which it must have hung up.
-fn last_words(connection: Str, text: Str) -> Text {
-  reply = write_bytes(connection, text, 1s)
-  expect reply.is_closed()
-  reply.bytes().utf8_lossy()
-}
-
-fn login(connection: Str, name: Str) {
-  expect send(connection, "login {token_of(name)}\n") == "welcome {name}\n"
-}
-
-const declaration = "start position=0 low=-5000 high=8000 speed=500000 rate=1000 step=4 guess=6\n"
-
-fn run_id_in(reply: Str) -> Int {
-  id = reply.trim_prefix("run ").trim().to_int() else panic("no run")
-  expect reply == "run {id}\n"
-  id
-}
-
-// Returns the run's ID.
-fn start_rig(line: Str = declaration) -> ignorable Int {
-  login("rig", "rig")
-  run_id_in(send("rig", line))
-}
-
-fn join_model(connection: Str = "model") {
-  login(connection, "model")
-  expect send(connection, "join\n").starts_with("run ")
-}
-
-// Plays those ticks of a rig whose force is a hundred times the tick's number.
-fn play_ticks(first: Int, last: Int) -> ignorable Text {
-  var lines = ""
-  for tick in first..=last { lines.add("tick {tick}\nforce {tick} {100 * tick}\n") }
-  send("rig", lines)
-}
-
-const first_force = "force 1 400 tick=4 guessed=0 held=0 error=0 gap=0\n"
 
 test "a token says who a client is" {
   with_relay(() => {
@@ -76,10 +32,10 @@ test "a token that's nearly right gets the same refusal as any other" {
   right = token_of("rig")
   wrong = each("{right}x", "{right[..right.size - 1]}", right.upper_ascii(), "rig", "rig:{right}")
   with_relay(() => {
-    run = start_rig()
+    run = Rig.start().run
     close("rig")
-    expect last_words("a", "login {wrong}\n{declaration}") == "end bad_token\n"
-    expect start_rig() == run + 1
+    expect last_words("a", "login {wrong}\n{usual_rig}") == "end bad_token\n"
+    expect Rig.start().run == run + 1
   })
 }
 
@@ -95,7 +51,7 @@ test "a shutdown doesn't wait for an idle client" {
 
 test "the rig gets a target for each tick, though there's no model" {
   with_relay(() => {
-    start_rig()
+    Rig.start()
     expect send("rig", "tick 1\nforce 1 0\ntick 2\n") == "target 1 0 hold\ntarget 2 0 hold\n"
   })
 }
@@ -111,27 +67,27 @@ test "a rig that loses count or talks nonsense ends its run" {
   (line, reason) =
     each(("tick 2", "wrong_tick"), ("force 1 0", "wrong_tick"), ("step 1 0", "bad_line"))
   with_relay(() => {
-    run = start_rig()
+    run = Rig.start().run
     expect last_words("rig", "{line}\n") == "end {reason}\n"
-    expect start_rig() == run + 1
+    expect Rig.start().run == run + 1
   })
 }
 
 test "a rig that hangs up or falls silent makes way for the next run" {
   with_relay(() => {
-    run = start_rig()
+    run = Rig.start().run
     close("rig")
-    expect start_rig() == run + 1
+    expect Rig.start().run == run + 1
     wait(61s)
     expect last_words("rig", "") == "end silent\n"
-    expect start_rig() == run + 2
+    expect Rig.start().run == run + 2
   })
 }
 
 test "of rigs that start at once, only one gets a run" {
   with_relay(() => {
     for i in 0..3 { login("rig-{i}", "rig") }
-    replies = simulate(only: [], () => tasks.map_index(3, i => send("rig-{i}", declaration)))
+    replies = simulate(only: [], () => tasks.map_index(3, i => send("rig-{i}", usual_rig)))
     run = run_id_in(replies.sorted()[2])
     expect replies.sorted() == ["end rig_busy\n", "end rig_busy\n", "run {run}\n"]
   })
@@ -142,60 +98,60 @@ test "a model that dials in first waits for the rig" {
     login("model", "model")
     expect send("model", "join\n") == ""
     wait(2m)
-    run = start_rig()
+    run = Rig.start().run
     expect receive("model") == "run {run} next=1 position=0 low=-5000 high=8000 step=4 guess=6\n"
   })
 }
 
 test "the model gets one force for a step, once the rig has measured it at the target" {
   with_relay(() => {
-    start_rig()
+    var rig = Rig.start()
     join_model()
     expect send("model", "step 1 160\n") == ""
-    expect play_ticks(1, 3) == "target 1 13 move\ntarget 2 50 move\ntarget 3 103 move\n"
-    expect send("rig", "tick 4\n") == "target 4 160 arrive\n"
+    expect rig.play(3) == [(13, "move"), (50, "move"), (103, "move")]
+    expect rig.play_without_force() == (160, "arrive")
     expect receive("model") == ""
-    expect send("rig", "force 4 400\n") == ""
+    rig.send_force()
     expect receive("model") == first_force
-    play_ticks(5, 20)
+    rig.play(16)
     expect receive("model") == ""
   })
 }
 
 test "a model may think for minutes while the rig holds" {
   with_relay(() => {
-    start_rig()
+    var rig = Rig.start()
     join_model()
     _ = send("model", "step 1 160\n")
-    play_ticks(1, 10)
+    rig.play(10)
     expect receive("model") == first_force
-    for tick in 11..=16 {
+    for _ in 0..6 {
       wait(30s)
-      expect play_ticks(tick, tick) == "target {tick} 520 hold\n"
+      rig.expect_hold(1, 520)
     }
 
     _ = send("model", "step 2 640\n")
-    play_ticks(17, 23)
+    rig.play(7)
     expect receive("model") == "force 2 2300 tick=23 guessed=6 held=6 error=-160 gap=-120\n"
   })
 }
 
 test "a refused step doesn't move the rig, and the model may try again" {
   with_relay(() => {
-    start_rig()
+    var rig = Rig.start()
     login("model", "model")
     expect send("model", "step 1 160\n") == "error not_joined\n"
     _ = send("model", "join\n")
     expect send("model", "step 1 8001\nstep 2 160\n") == "error outside_travel\nerror wrong_step\n"
-    expect play_ticks(1, 1) == "target 1 0 hold\n"
+    rig.expect_hold(1, 0)
     _ = send("model", "step 1 8000\n")
-    expect play_ticks(2, 19).ends_with("target 19 8000 arrive\n")
+    expect rig.play(18).last() == (8000, "arrive")
   })
 }
 
 test "the model can't speak for the rig" {
   with_relay(() => {
-    start_rig()
+    Rig.start()
     join_model()
     expect last_words("model", "tick 1\n") == "end bad_line\n"
   })
@@ -204,27 +160,27 @@ test "the model can't speak for the rig" {
 test "a model that loses its connection gets its force by repeating the step" {
   ticks_while_away = each(1, 4, 15)
   with_relay(() => {
-    start_rig()
+    var rig = Rig.start()
     join_model()
     _ = send("model", "step 1 160\n")
     close("model")
-    play_ticks(1, ticks_while_away)
+    rig.play(ticks_while_away)
     join_model()
     expect send("model", "step 1 161\n") == "error changed_target\n"
     early = send("model", "step 1 160\n")
-    play_ticks(ticks_while_away + 1, 30)
+    rig.play(30 - ticks_while_away)
     expect early + receive("model") == first_force
   })
 }
 
 test "of models that send different targets at once, only the one that the rig went to gets a force" {
   with_relay(() => {
-    start_rig()
+    var rig = Rig.start()
     for i in 0..3 { join_model("model-{i}") }
     replies = simulate(only: [], () => tasks.map_index(3, i => send("model-{i}", "step 1 {i}\n")))
     expect replies.sorted() == ["", "error changed_target\n", "error changed_target\n"]
     winner = replies.find("") else panic("one was accepted")
-    expect play_ticks(1, 4).ends_with("target 4 {winner} arrive\n")
+    expect rig.play(4).last() == (winner, "arrive")
     for i in 0..3 {
       expect receive("model-{i}") == if i == winner { first_force } else { "" }
     }
@@ -233,10 +189,10 @@ test "of models that send different targets at once, only the one that the rig w
 
 test "the rig's last force reaches the model, though its run ends at once" {
   with_relay(() => {
-    start_rig()
+    var rig = Rig.start()
     join_model()
     _ = send("model", "step 1 160\n")
-    play_ticks(1, 3)
+    rig.play(3)
     simulate(only: [], () => { _ = last_words("rig", "tick 4\nforce 4 400\ntick 9\n") })
     expect receive("model") == first_force
   })
@@ -244,12 +200,12 @@ test "the rig's last force reaches the model, though its run ends at once" {
 
 test "a model that was away when the run ended still gets its last force" {
   with_relay(() => {
-    start_rig()
+    var rig = Rig.start()
     join_model()
     _ = send("model", "step 1 160\n")
     close("model")
     join_model()
-    play_ticks(1, 4)
+    rig.play(4)
     close("rig")
     wait(1s)
     expect send("model", "step 1 160\n") == first_force
@@ -260,43 +216,50 @@ test "a model that was away when the run ended still gets its last force" {
 test "a model that dials in after its run has ended can name it, and get its force" {
   has_next_run = each(false, true)
   with_relay(() => {
-    run = start_rig()
+    var rig = Rig.start()
+    run = rig.run
     join_model()
     _ = send("model", "step 1 160\n")
     close("model")
-    play_ticks(1, 4)
+    rig.play(4)
     close("rig")
-    if has_next_run { expect start_rig() == run + 1 }
+    if has_next_run {
+      rig = Rig.start()
+      expect rig.run == run + 1
+    }
+
     login("model", "model")
     expect send("model", "join {run}\n")
       == "run {run} next=2 position=160 low=-5000 high=8000 step=4 guess=6\n"
     expect send("model", "step 1 160\nstep 2 0\n") == "{first_force}error run_ended\n"
-    if has_next_run { expect play_ticks(1, 1) == "target 1 0 hold\n" }
+    if has_next_run { rig.expect_hold(1, 0) }
   })
 }
 
 test "a model that names an unknown run stays in the one that it had joined" {
   with_relay(() => {
-    run = start_rig()
+    var rig = Rig.start()
+    run = rig.run
     login("model", "model")
     expect send("model", "join {run + 1}\nstep 1 160\n") == "error no_such_run\nerror not_joined\n"
     expect send("model", "join {run}\n").starts_with("run {run} next=1 ")
     expect send("model", "join {run + 1}\nstep 1 160\n") == "error no_such_run\n"
-    play_ticks(1, 4)
+    rig.play(4)
     expect receive("model") == first_force
   })
 }
 
 test "the model is told when the rig is lost, and its steps don't reach the next run" {
   with_relay(() => {
-    run = start_rig()
+    run = Rig.start().run
     join_model()
     _ = send("model", "step 1 160\n")
     close("rig")
     expect receive("model") == "error run_ended\n"
-    expect start_rig() == run + 1
+    var rig = Rig.start()
+    expect rig.run == run + 1
     expect send("model", "step 1 160\n") == "error run_ended\n"
-    expect play_ticks(1, 1) == "target 1 0 hold\n"
+    rig.expect_hold(1, 0)
     expect send("model", "join\n").starts_with("run {run + 1} next=1 ")
   })
 }
@@ -304,21 +267,21 @@ test "the model is told when the rig is lost, and its steps don't reach the next
 test "after a restart, a model from before it can't move the new rig" {
   line = "start position=0 low=-5000 high=5000 speed=500000 rate=1000 step=1 guess=0\n"
   with_relay(() => {
-    earlier = start_rig(line)
+    earlier = Rig.start(line).run
     join_model()
     expect send("model", "step 1 400\n") == ""
     kill()
     for name in ["rig", "model"] { close(name) }
     start([])
 
-    live = start_rig(line)
+    var rig = Rig.start(line)
     login("model", "model")
     expect send("model", "join {earlier}\n") == "error no_such_run\n"
     expect send("model", "report {earlier}\n") == "error no_such_run\n"
     expect send("model", "step 1 400\n") == "error not_joined\n"
-    expect play_ticks(1, 1) == "target 1 0 hold\n"
+    rig.expect_hold(1, 0)
     expect send("model", "join\n")
-      == "run {live} next=1 position=0 low=-5000 high=5000 step=1 guess=0\n"
+      == "run {rig.run} next=1 position=0 low=-5000 high=5000 step=1 guess=0\n"
   })
 }
 
@@ -332,7 +295,7 @@ test "no ID is given twice, however the relay stops and whatever the date" (star
     var given = Set<Int>()
     for (run_count, stop) in starts {
       for _ in 0..run_count {
-        expect given.add(start_rig())
+        expect given.add(Rig.start().run)
         close("rig")
       }
 
@@ -350,7 +313,7 @@ test "no ID is given twice, however the relay stops and whatever the date" (star
 
 test "a shutdown tells the rig and a waiting model" {
   with_relay(() => {
-    start_rig()
+    Rig.start()
     join_model()
     _ = send("model", "step 1 160\n")
     since = checkpoint()
@@ -362,14 +325,15 @@ test "a shutdown tells the rig and a waiting model" {
 
 test "the report lists just the guessed steps, even one that the rig never reached" {
   with_relay(() => {
-    run = start_rig()
+    var rig = Rig.start()
+    run = rig.run
     join_model()
     _ = send("model", "step 1 160\n")
-    play_ticks(1, 5)
+    rig.play(5)
     _ = send("model", "step 2 640\n")
-    play_ticks(6, 8)
+    rig.play(3)
     _ = send("model", "step 3 1440\n")
-    play_ticks(9, 21)
+    rig.play(13)
     _ = send("model", "step 4 2500\n")
     close("rig")
     expect receive("model") == "error run_ended\n"
@@ -381,7 +345,7 @@ test "the report lists just the guessed steps, even one that the rig never reach
 
       """
     expect send("model", "report\n") == report
-    expect start_rig() == run + 1
+    expect Rig.start().run == run + 1
     login("ann", "ann")
     expect send("ann", "report\n") == report
     expect send("ann", "report {run + 1}\n") == "report {run + 1} steps=0 guesses=0 worst_error=0\n"
@@ -391,26 +355,19 @@ test "the report lists just the guessed steps, even one that the rig never reach
 // Plays a run in which the rig guesses for one tick before each even step. Every target is 0, apart
 // from that of the step `jolt`. Returns the lines that the report should have for them, going by
 // what the rig was sent.
-fn play_jolted_run(step_count: Int, jolt: Int) -> Text {
-  var lines = "", tick = 0, targets: List<Int> = [0, 0, 0]
+fn play_jolted_run(edit rig: Rig, step_count: Int, jolt: Int) -> Text {
+  var lines = "", targets: List<Int> = [0, 0, 0]
   for step in 1..=step_count {
     target = if step == jolt { 100 } else { 0 }
     if step % 2 == 0 {
-      tick += 1
-      reply = play_ticks(tick, tick)
-      ["target", _, word, "extend"] = reply.words().list() else panic("it didn't guess")
+      expect rig.play(1)[0].1 == "extend"
       [.., a, b, c] = targets else panic("it starts with three")
       error = a - 3 * b + 3 * c - target
-      gap = (word.to_int() else panic("no target")) - target
+      gap = rig.position - target
       lines.add("guess {step} target={target} guessed=1 held=0 error={error} gap={gap}\n")
     }
 
-    _ = send("model", "step {step} {target}\n")
-    loop {
-      tick += 1
-      if play_ticks(tick, tick).ends_with(" arrive\n") { break }
-    }
-
+    rig.take_step("step {step} {target}\n")
     targets.push(target)
   }
 
@@ -420,12 +377,12 @@ fn play_jolted_run(step_count: Int, jolt: Int) -> Text {
 test "a report of several pages has every guess, and the worst error on any page" {
   (step_count, jolt) = each((63, 2), (64, 2), (65, 62), (128, 64), (130, 2), (130, 128))
   with_relay(() => {
-    run = start_rig()
+    var rig = Rig.start()
     join_model()
-    lines = play_jolted_run(step_count, jolt)
+    lines = play_jolted_run(edit rig, step_count, jolt)
     login("ann", "ann")
     expect send("ann", "report\n")
-      == "{lines}report {run} steps={step_count} guesses={step_count / 2} worst_error=300\n"
+      == "{lines}report {rig.run} steps={step_count} guesses={step_count / 2} worst_error=300\n"
   })
 }
 
@@ -433,7 +390,7 @@ test "a plain report moves on to the live run once that has a step" {
   with_relay(() => {
     login("ann", "ann")
     for _ in 0..2 {
-      run = start_rig()
+      run = Rig.start().run
       join_model("model-{run}")
       _ = send("model-{run}", "step 1 160\n")
       expect send("ann", "report\n") == "report {run} steps=1 guesses=0 worst_error=0\n"
@@ -448,7 +405,7 @@ test "the last 16 runs that had steps can be reported on" {
     expect send("model", "report\n") == "error no_such_run\n"
     var runs = List<Int>()
     for index in 0..19 {
-      runs.push(start_rig())
+      runs.push(Rig.start().run)
       expect runs[index] == runs[0] + index
       if index < 17 { _ = send("model", "join\nstep 1 0\n") }
       close("rig")
@@ -468,7 +425,7 @@ test "the last 16 runs that had steps can be reported on" {
 }
 
 test "an observer can't move the rig or start a run" {
-  line = each("join\n", "step 1 160\n", "tick 1\n", declaration)
+  line = each("join\n", "step 1 160\n", "tick 1\n", usual_rig)
   with_relay(() => {
     login("ann", "ann")
     expect last_words("ann", line) == "end bad_line\n"
@@ -483,7 +440,7 @@ test "a rig may declare its acceleration, first or last" {
   others = limited.replace(" accel=10000000000", "")
   line = each(others.replace("start", "start {accel}"), others.replace("\n", " {accel}\n"))
   with_relay(() => {
-    run = start_rig(line)
+    run = Rig.start(line).run
     login("model", "model")
     expect send("model", "join\n")
       == "run {run} next=1 position=0 low=-100000000 high=100000000 step=10 guess=30\n"
@@ -516,39 +473,39 @@ test "an acceleration that's too small, too large, malformed or misplaced is ref
 
 test "a rig with a limit keeps time, and the next one without gets the lines that it always did" {
   with_relay(() => {
-    run = start_rig(limited.replace("step=10 guess=30", "step=2 guess=2"))
+    var rig = Rig.start(limited.replace("step=10 guess=30", "step=2 guess=2"), steady_force: 480)
+    run = rig.run
     join_model()
     _ = send("model", "step 1 0\n")
-    for index, mode in ["move", "arrive", "extend", "slow", "hold", "hold", "hold"] {
-      tick = index + 1
-      expect send("rig", "tick {tick}\nforce {tick} 480\n") == "target {tick} 0 {mode}\n"
-    }
-
+    expect rig.play(4) == [(0, "move"), (0, "arrive"), (0, "extend"), (0, "slow")]
+    rig.expect_hold(3, 0)
     expect send("model", "step 2 0\n")
       == "force 1 480 tick=2 guessed=0 held=0 error=0 gap=0 stride=0 behind=0\n"
-    expect send("rig", "tick 8\n") == "target 8 0 arrive\n"
+    expect rig.play_without_force() == (0, "arrive")
 
     // A step only counts toward `behind` once it has its force.
-    totals = """
+    report = """
       guess 2 target=0 guessed=2 held=3 error=0 gap=0
       report {run} steps=2 guesses=1 worst_error=0
       """
     login("ann", "ann")
-    expect send("ann", "report\n") == "{totals} behind=0\n"
-    _ = send("rig", "force 8 480\n")
+    expect send("ann", "report\n") == "{report} behind=0\n"
+    rig.send_force()
     second_force = "force 2 480 tick=8 guessed=2 held=3 error=0 gap=0 stride=0 behind=4\n"
     expect receive("model") == second_force
     close("rig")
     expect send("model", "step 2 0\n") == second_force
-    expect send("model", "report\n") == "{totals} behind=4\n"
+    expect send("model", "report\n") == "{report} behind=4\n"
 
     play_readme_example()
-    expect send("model", "report {run}\n") == "{totals} behind=4\n"
+    expect send("model", "report {run}\n") == "{report} behind=4\n"
   })
 }
 
 fn play_readme_example() {
-  run = start_rig("start position=0 low=-5000 high=5000 speed=500000 rate=1000 step=2 guess=2\n")
+  run = Rig.start(
+    "start position=0 low=-5000 high=5000 speed=500000 rate=1000 step=2 guess=2\n"
+  ).run
   for (name, lines, reply) in [
     ("model", "join\n", "run {run} next=1 position=0 low=-5000 high=5000 step=2 guess=2\n"),
     ("model", "step 1 160\n", ""),
@@ -572,91 +529,52 @@ fn play_readme_example() {
 // What the model is told of a step.
 data Told { tick: Int, guessed: Int, held: Int, error: Int, stride: Int, behind: Int }
 
-// Plays the rig and the model of a run that keeps time. It checks every tick against what the rig
-// declared, and every force against what the rig was sent.
-type Bench {
-  declaration: Text,
-  run: Int,
-  position: Int,
-  stride: Int = 0,
-  sharpest: Int = 0,  // the most that a stride has differed from the one before
-  modes: List<Text> = [],
-  told: List<Told> = [],
-}
+// Plays the model of a run that keeps time, and checks every force against what the rig was sent.
+type TimedRun { rig: Rig, told: List<Told> = [] }
 
-fn number_in(line: Str, name: Str) -> Int {
-  word = line.words().first_where(word => word.cut('=').0 == name) else panic("a field is missing")
-  word.cut('=').1?.to_int() else panic("a field isn't a number")
-}
-
-fn Bench.new(line: Str) -> Bench {
-  run = start_rig(line)
+fn TimedRun.start(declaration: Str) -> TimedRun {
+  rig = Rig.start(declaration)
   join_model()
-  Bench { declaration: line, run, position: number_in(line, "position") }
-}
-
-fn Bench.declared(self, name: Str) -> Int { number_in(@declaration, name) }
-
-// Plays that many ticks. Returns their modes.
-fn Bench.play(edit self, count: Int) -> ignorable List<Text> {
-  (first, rate) = (@modes.size, @declared("rate"))
-  (low, high) = (@declared("low"), @declared("high"))
-  (top, limit) = (@declared("speed") / rate, @declared("accel") / (rate * rate))
-  for line in play_ticks(first + 1, first + count).lines() {
-    ["target", _, word, mode] = line.words().list() else panic("no target")
-    target = word.to_int() else panic("no target")
-    stride = target - @position
-    @sharpest = max(@sharpest, (stride - @stride).abs())
-    expect low <= target <= high and stride.abs() <= top and @sharpest <= limit
-    if mode == "hold" { expect stride == 0 }
-    @position = target
-    @stride = stride
-    @modes.push(mode)
-  }
-
-  expect @modes.size == first + count
-  copy @modes[first..]
+  TimedRun { rig }
 }
 
 // Sends the next step, and ticks until it arrives. Returns how many ticks that took.
-fn Bench.step(edit self, target: Int) -> ignorable Int {
-  (number, sent_at) = (@told.size + 1, @modes.size)
-  due = (@told.last()?.tick else sent_at) + @declared("step")
+fn TimedRun.step(edit self, target: Int) -> ignorable Int {
+  (number, sent_at) = (@told.size + 1, @rig.ticks.size)
+  due = (@told.last()?.tick else sent_at) + @rig.declared("step")
   expect send("model", "step {number} {target}\n") == ""
-  if due - sent_at > 1 { expect @play(due - sent_at - 1).all(mode => mode == "move") }
-  while @play(1) == ["move"] {}
-  expect @modes.last() == "arrive" and @position == target
+  if due - sent_at > 1 {
+    expect @rig.play(due - sent_at - 1).all(tick => tick.1 == "move")
+  }
 
-  (line, tick) = (receive("model"), @modes.size)
+  @rig.play_until_arrival()
+  expect @rig.position == target
+
+  (line, tick) = (receive("model"), @rig.ticks.size)
   expect line.starts_with("force {number} {100 * tick} tick={tick} ")
-  expect line.ends_with(" stride={@stride} behind={tick - due}\n")
+  expect line.ends_with(" stride={@rig.stride} behind={tick - due}\n")
   @told.push(Told {
     tick,
     guessed: number_in(line, "guessed"),
     held: number_in(line, "held"),
     error: number_in(line, "error"),
-    stride: @stride,
+    stride: @rig.stride,
     behind: tick - due,
   })
 
   tick - sent_at
 }
 
-// The report's last line.
-fn totals() -> Text {
-  send("model", "report\n").lines().last() else panic("no report")
-}
-
 // Plays 400 steps of a 20 mm sway. `wait` gives the ticks that pass before a step.
-fn sway(line: Str, wait: fn(Int) -> Int) -> Bench {
-  var bench = Bench(line)
+fn sway(line: Str, wait: fn(Int) -> Int) -> TimedRun {
+  var timed = TimedRun.start(line)
   for step in 1..=400 {
-    if wait(step) > 0 { bench.play(wait(step)) }
+    if wait(step) > 0 { timed.rig.play(wait(step)) }
     target = 20_000_000.0 * (1.0 - (tau * F64(step) / 100.0).cos())
-    bench.step(target.round().to_int() else panic("it's out of range"))
+    timed.step(target.round().to_int() else panic("it's out of range"))
   }
 
-  bench
+  timed
 }
 
 fn is_near_true_stride(step: Int, stride: Int) -> Bool {
@@ -670,22 +588,22 @@ fn stall(step: Int) -> Int {
 test "a sway that's on time is followed gently, however high the limit" {
   accel = each("accel=10000000000", "accel=1000000000000")
   with_relay(() => {
-    bench = sway(limited.replace("accel=10000000000", accel), _ => 0)
-    for index, told in bench.told {
+    timed = sway(limited.replace("accel=10000000000", accel), _ => 0)
+    for index, told in timed.told {
       expect told.tick == 10 * (index + 1) and is_near_true_stride(index + 1, told.stride)
     }
 
-    expect bench.sharpest <= 2000
-    expect totals() == "report {bench.run} steps=400 guesses=0 worst_error=0 behind=0"
+    expect timed.rig.sharpest <= 2000
+    expect totals() == "report {timed.rig.run} steps=400 guesses=0 worst_error=0 behind=0"
   })
 }
 
 test "a sway keeps time though the model uses 8 of each step's 10 ticks" {
   with_relay(() => {
-    bench = sway(limited, step => if step > 1 { 8 } else { 0 })
-    expect bench.told[399].tick <= 4030
+    timed = sway(limited, step => if step > 1 { 8 } else { 0 })
+    expect timed.told[399].tick <= 4030
     for step in 6..=400 {
-      told = bench.told[step - 1]
+      told = timed.told[step - 1]
       expect told is Told { guessed: 8, held: 0, behind: 0, .. }
       expect is_near_true_stride(step, told.stride)
     }
@@ -694,14 +612,14 @@ test "a sway keeps time though the model uses 8 of each step's 10 ticks" {
 
 test "a stall puts just its own step behind" {
   with_relay(() => {
-    bench = sway(limited, stall)
+    timed = sway(limited, stall)
     for (first, last, mode) in [(241, 255, "extend"), (256, 270, "slow"), (271, 300, "hold")] {
-      expect bench.modes[first - 1..last].all(actual => actual == mode)
+      expect timed.rig.ticks[first - 1..last].all(tick => tick.1 == mode)
     }
 
-    stalled = bench.told[24]
+    stalled = timed.told[24]
     expect stalled is Told { guessed: 30, held: 30, error: 4939, .. } and stalled.tick <= 380
-    for index, told in bench.told {
+    for index, told in timed.told {
       expect told.behind == if index == 24 { stalled.tick - 250 } else { 0 }
       expect is_near_true_stride(index + 1, told.stride)
     }
@@ -713,95 +631,73 @@ test "a stall puts just its own step behind" {
 test "with few guessed ticks, the rig passes slowly enough to stop in them" {
   (guess, top) = each((0, 10_000), (4, 50_000))
   with_relay(() => {
-    bench = sway(limited.replace("guess=30", "guess={guess}"), stall)
-    expect bench.told.map(told => told.stride.abs()).max() == top
-    for index, mode in bench.modes[bench.told[23].tick..][..60] {
+    timed = sway(limited.replace("guess=30", "guess={guess}"), stall)
+    expect timed.told.map(told => told.stride.abs()).max() == top
+    for index, (_, mode) in timed.rig.ticks[timed.told[23].tick..][..60] {
       expect mode
         == if index < guess / 2 { "extend" } else if index < guess { "slow" } else { "hold" }
     }
 
     expect number_in(totals(), "guesses") == min(guess, 1)
-    expect totals().ends_with(" behind={bench.told[399].tick - 4000}")
+    expect totals().ends_with(" behind={timed.told[399].tick - 4000}")
   })
 }
 
 test "a limited rig reaches both ends of its travel, and brakes for them" {
   with_relay(() => {
-    var bench = Bench(limited)
+    var timed = TimedRun.start(limited)
     for (target, wait) in [(100_000_000, 0), (-100_000_000, 100), (99_000_000, 100)] {
-      expect bench.step(target) <= 700
-      if wait > 0 { bench.play(wait) }
+      expect timed.step(target) <= 700
+      if wait > 0 { timed.rig.play(wait) }
     }
   })
 }
 
 test "the lowest limit reaches every step" {
   with_relay(() => {
-    var bench = Bench(
+    var timed = TimedRun.start(
       "start position=0 low=0 high=100 speed=500000000 rate=1000 step=1 guess=0 accel=1999999\n"
     )
-    for target in [100, 0, 37, 37] { expect bench.step(target) <= 100 }
+    for target in [100, 0, 37, 37] { expect timed.step(target) <= 100 }
   })
 }
 
 test "an overdue step doesn't leave the curve's velocity to save one tick of two" {
   with_relay(() => {
-    var bench = Bench(limited.replace("guess=30 accel=10000000000", "guess=10 accel=1000000000000"))
-    for step in 1..=5 { bench.step(step * 1_000_000) }
-    bench.play(30)
-    bench.step(5_830_000)
+    var timed =
+      TimedRun.start(limited.replace("guess=30 accel=10000000000", "guess=10 accel=1000000000000"))
+    for step in 1..=5 { timed.step(step * 1_000_000) }
+    timed.rig.play(30)
+    timed.step(5_830_000)
     expect send("model", "step 6 5830000\n")
       == "force 6 8200 tick=82 guessed=10 held=20 error=170000 gap=-80004 stride=75350 behind=22\n"
   })
 }
 
 // The rest is about stops.
-const small_rig = "start position=0 low=-5000 high=5000 speed=500000 rate=1000 step=2 guess=2\n"
-
-const large_rig =
-  "start position=0 low=-100000000 high=100000000 speed=500000000 rate=1000 step=10 guess=10\n"
-
-// Plays those ticks of a rig whose force is always 480. Returns their targets and modes.
-fn steady_ticks(first: Int, last: Int) -> ignorable List<(Int, Text)> {
-  var lines = "", ticks = List<(Int, Text)>()
-  for tick in first..=last { lines.add("tick {tick}\nforce {tick} 480\n") }
-  for index, line in send("rig", lines).lines() {
-    ["target", number, word, mode] = line.words().list() else panic("no target")
-    expect number.to_int() == first + index
-    ticks.push((word.to_int() else panic("no target"), mode))
-  }
-
-  expect ticks.size == last - first + 1
-  ticks
-}
-
-fn expect_hold(first: Int, last: Int, target: Int) {
-  expect steady_ticks(first, last).all(tick => tick == (target, "hold"))
-}
-
 // A force line for a step that had no wait, without its end.
 fn prompt_force(step: Int, tick: Int) -> Text {
   "force {step} 480 tick={tick} guessed=0 held=0 error=0 gap=0"
 }
 
 fn play_run_with_pause() {
-  run = start_rig(small_rig)
+  var rig = Rig.start(small_rig, steady_force: 480)
   join_model()
   expect send("model", "step 1 160 stop\n") == ""
-  expect steady_ticks(1, 2) == [(80, "move"), (160, "arrive")]
+  expect rig.play(2) == [(80, "move"), (160, "arrive")]
   expect receive("model") == "{prompt_force(1, 2)}\n"
-  expect_hold(3, 7, 160)
+  rig.expect_hold(5, 160)
 
   expect send("model", "step 2 320\n") == ""
-  expect steady_ticks(8, 10) == [(210, "move"), (320, "arrive"), (460, "extend")]
+  expect rig.play(3) == [(210, "move"), (320, "arrive"), (460, "extend")]
   expect receive("model") == "{prompt_force(2, 9)}\n"
 
   expect send("model", "step 3 660\n") == ""
-  expect steady_ticks(11, 11) == [(660, "arrive")]
+  expect rig.play(1) == [(660, "arrive")]
   expect receive("model") == "force 3 480 tick=11 guessed=1 held=0 error=-20 gap=-200\n"
   expect send("model", "report\n") == """
     guess 3 target=660 guessed=1 held=0 error=-20 gap=-200
-    report {run} steps=3 guesses=1 worst_error=20
+    report {rig.run} steps=3 guesses=1 worst_error=20
 
     """
 }
@@ -826,17 +722,17 @@ test "a repeated step has to match in its stop, even after the run has ended" {
 
 test "the guesses before a late stop count, and none come after it" {
   with_relay(() => {
-    run = start_rig(small_rig)
+    var rig = Rig.start(small_rig, steady_force: 480)
     join_model()
     _ = send("model", "step 1 160\n")
-    expect steady_ticks(1, 3) == [(50, "move"), (160, "arrive"), (300, "extend")]
+    expect rig.play(3) == [(50, "move"), (160, "arrive"), (300, "extend")]
     expect send("model", "step 2 500 stop\n") == "{prompt_force(1, 2)}\n"
-    expect steady_ticks(4, 4) == [(500, "arrive")]
+    expect rig.play(1) == [(500, "arrive")]
     expect receive("model") == "force 2 480 tick=4 guessed=1 held=0 error=-20 gap=-200\n"
-    expect_hold(5, 100, 500)
+    rig.expect_hold(96, 500)
     expect send("model", "report\n") == """
       guess 2 target=500 guessed=1 held=0 error=-20 gap=-200
-      report {run} steps=2 guesses=1 worst_error=20
+      report {rig.run} steps=2 guesses=1 worst_error=20
 
       """
   })
@@ -844,34 +740,34 @@ test "the guesses before a late stop count, and none come after it" {
 
 test "a ramp that ends in a stop goes no further" {
   with_relay(() => {
-    run = start_rig(large_rig)
+    var rig = Rig.start(large_rig, steady_force: 480)
     join_model()
     for step in 1..=10 {
       ending = if step == 10 { " stop" } else { "" }
       expect send("model", "step {step} {step * 1_000_000}{ending}\n") == ""
-      ticks = steady_ticks(10 * step - 9, 10 * step)
+      ticks = rig.play(10)
       expect ticks.all(tick => tick.0 <= 10_000_000) and ticks[9] == (step * 1_000_000, "arrive")
       expect receive("model") == "{prompt_force(step, 10 * step)}\n"
     }
 
-    expect_hold(101, 200, 10_000_000)
-    expect totals() == "report {run} steps=10 guesses=0 worst_error=0"
+    rig.expect_hold(100, 10_000_000)
+    expect totals() == "report {rig.run} steps=10 guesses=0 worst_error=0"
   })
 }
 
 test "a jump to a stop isn't overshot, and leaves no velocity for the steps that follow at once" {
   with_relay(() => {
-    start_rig(large_rig)
+    var rig = Rig.start(large_rig, steady_force: 480)
     join_model()
     _ = send("model", "step 1 10000000 stop\n")
-    ticks = steady_ticks(1, 25)
+    ticks = rig.play(25)
     expect ticks.map(tick => tick.0).is_sorted() and ticks[0].0 >= 0
     expect ticks[23..] == [(9_950_000, "move"), (10_000_000, "arrive")]
 
     _ = send("model", "step 2 10000000 stop\n")
-    var later = steady_ticks(26, 35)
+    var later = rig.play(10)
     expect send("model", "step 3 10000000\n") == "{prompt_force(2, 35)}\n"
-    later.append(steady_ticks(36, 56))
+    later.append(rig.play(21))
     expect later.all(tick => tick.0 == 10_000_000)
     step = "{"move ".repeat(9)}arrive "
     expect later.map(tick => tick.1).join(" ")
@@ -881,26 +777,26 @@ test "a jump to a stop isn't overshot, and leaves no velocity for the steps that
 
 test "a pause after a stop puts a limited rig no ticks behind" {
   with_relay(() => {
-    run = start_rig(small_rig.replace("\n", " accel=10000000000\n"))
+    var rig = Rig.start(small_rig.replace("\n", " accel=10000000000\n"), steady_force: 480)
     join_model()
     _ = send("model", "step 1 0 stop\n")
-    expect steady_ticks(1, 2) == [(0, "move"), (0, "arrive")]
-    expect_hold(3, 7, 0)
+    expect rig.play(2) == [(0, "move"), (0, "arrive")]
+    rig.expect_hold(5, 0)
     expect send("model", "step 2 0\n") == "{prompt_force(1, 2)} stride=0 behind=0\n"
-    expect steady_ticks(8, 9) == [(0, "move"), (0, "arrive")]
+    expect rig.play(2) == [(0, "move"), (0, "arrive")]
     expect receive("model") == "{prompt_force(2, 9)} stride=0 behind=0\n"
-    expect totals() == "report {run} steps=2 guesses=0 worst_error=0 behind=0"
+    expect totals() == "report {rig.run} steps=2 guesses=0 worst_error=0 behind=0"
   })
 }
 
 test "a refused stop leaves no trace, and no other word may end a step" {
   with_relay(() => {
-    start_rig(small_rig)
+    var rig = Rig.start(small_rig, steady_force: 480)
     join_model()
     expect send("model", "step 1 5001 stop\n") == "error outside_travel\n"
     expect send("model", "step 2 160 stop\n") == "error wrong_step\n"
     _ = send("model", "step 1 160\n")
-    expect steady_ticks(1, 3) == [(50, "move"), (160, "arrive"), (300, "extend")]
+    expect rig.play(3) == [(50, "move"), (160, "arrive"), (300, "extend")]
     for index, ending in ["500 halt", "500 STOP", "500 stop stop", "stop"] {
       join_model("model-{index}")
       expect last_words("model-{index}", "step 2 {ending}\n") == "end bad_line\n"
@@ -911,12 +807,12 @@ test "a refused stop leaves no trace, and no other word may end a step" {
 test "of models that disagree at once on whether a step is a stop, the rig obeys just one" {
   lines = ["step 1 160\n", "step 1 160 stop\n"]
   with_relay(() => {
-    start_rig(small_rig)
+    var rig = Rig.start(small_rig, steady_force: 480)
     for i in 0..2 { join_model("model-{i}") }
     replies = simulate(only: [], () => tasks.map_index(2, i => send("model-{i}", lines[i])))
     expect replies.sorted() == ["", "error changed_target\n"]
     winner = replies.find("") else panic("one was accepted")
-    expect steady_ticks(1, 3)[2] == if winner == 1 { (160, "hold") } else { (300, "extend") }
+    expect rig.play(3)[2] == if winner == 1 { (160, "hold") } else { (300, "extend") }
     expect receive("model-{winner}") == "{prompt_force(1, 2)}\n"
   })
 }
@@ -926,24 +822,13 @@ test "of models that disagree at once on whether a step is a stop, the rig obeys
 // Plays five steps of a ramp on time, and then a sixth that's late. Returns each tick's target,
 // from tick 0 until that step arrives, and its force line.
 fn play_late_ramp(step_ticks: Int, guess_ticks: Int, late: Int) -> (List<Int>, Text) {
-  start_rig(large_rig.replace("step=10 guess=10", "step={step_ticks} guess={guess_ticks}"))
+  pace = "step={step_ticks} guess={guess_ticks}"
+  var rig = Rig.start(large_rig.replace("step=10 guess=10", pace), steady_force: 480)
   join_model()
-  var ticks: List<(Int, Text)> = [(0, "hold")], force = ""
-  for step in 1..=6 {
-    if step == 6 {
-      ticks.append(steady_ticks(ticks.size, ticks.size + late - 1))
-    }
-
-    expect send("model", "step {step} {step * step_ticks * 100_000}\n") == ""
-    loop {
-      ticks.append(steady_ticks(ticks.size, ticks.size))
-      if ticks.last()?.1 == "arrive" { break }
-    }
-
-    force = receive("model")
-  }
-
-  (ticks.map(tick => tick.0), force)
+  for step in 1..=5 { rig.take_step("step {step} {step * step_ticks * 100_000}\n") }
+  rig.play(late)
+  force = rig.take_step("step 6 {6 * step_ticks * 100_000}\n")
+  ([0] + rig.ticks.map(tick => tick.0), force)
 }
 
 test "a late step that the guess has passed arrives moving the model's way" {
@@ -973,7 +858,7 @@ test "of observers who sign in at once, 16 get in, and each that leaves makes wa
     replies = simulate(only: [], () => tasks.map_index(20, i => send("ann-{i}", line)))
     expect replies.count(reply => reply == "welcome ann\n") == 16
     expect replies.count(reply => reply == "end try_later\n") == 4
-    start_rig()
+    Rig.start()
     join_model()
 
     first = replies.find("welcome ann\n") else panic("none got in")
@@ -1003,7 +888,7 @@ test "a line may come in parts, but not be too long or left unfinished" {
   )
   (rest, reason) = each(("", "silent"), ("x".repeat(512), "bad_line"))
   with_relay(() => {
-    if name == "rig" { start_rig() } else { login(name, name) }
+    if name == "rig" { Rig.start() } else { login(name, name) }
     for part in [start[..3], start[3..5]] {
       expect send(name, part) == ""
       wait(50s)
@@ -1017,7 +902,7 @@ test "a line may come in parts, but not be too long or left unfinished" {
 
 test "a shutdown tells a rig that's partway through a line" {
   with_relay(() => {
-    start_rig()
+    Rig.start()
     expect send("rig", "tic") == ""
     send_sigterm()
     expect last_words("rig", "") == "end shutdown\n"
@@ -1028,7 +913,7 @@ test "however much memory there is, strangers hold 1,024 places at most, and giv
   with_relay(() => {
     replies = tasks.map_index(1030, i => send("stranger-{i}", "login "))
     expect replies.count(reply => reply == "") == 1024
-    start_rig()
+    Rig.start()
     join_model()
   })
 }
