@@ -11,7 +11,8 @@ pub const large_rig =
 // What the model gets for `step 1 160`, if it sends that before the usual rig's first tick.
 pub const first_force = "force 1 400 tick=4 guessed=0 held=0 error=0 gap=0\n"
 
-pub fn token_of(name: Str) -> Text { "0123456789abcdef-{name}" }
+// These are the tokens in README.md.
+pub fn token_of(name: Str) -> Text { "change-this-{name}-token" }
 
 // Sends text on the named connection, which stays open, and returns what arrives within a second.
 pub fn send(connection: Str, text: Str) -> Text {
