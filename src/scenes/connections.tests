@@ -3,7 +3,7 @@
 import tasks
 import server/scenarios { close, wait }
 import ../main { with_relay }
-import ./bench { Rig, join_model, last_words, login, send, token_of }
+import ./bench { Rig, join_model, last_words, login, receive, send, small_rig, token_of }
 
 with scenarios
 
@@ -23,6 +23,26 @@ test "a line may come in parts, but not be too long or left unfinished" {
     expect send(name, start[5..]) == reply
     if rest == "" { wait(61s) }
     expect last_words(name, rest) == "end {reason}\n"
+  })
+}
+
+test "a line may have 512 bytes, even if its LF comes long after its CR, and no more" {
+  with_relay(() => {
+    Rig.start(small_rig)
+    expect send("rig", "{"tick 1".pad_end(512)}\r") == ""
+    wait(1s)
+    expect send("rig", "\n") == "target 1 0 hold\n"
+    expect last_words("rig", "{"tick 2".pad_end(513)}\n") == "end bad_line\n"
+  })
+}
+
+test "an observer that's silent for 60 seconds is dropped" {
+  with_relay(() => {
+    login("ann", "ann")
+    wait(58s)
+    expect receive("ann") == ""
+    wait(1s)
+    expect last_words("ann", "") == "end silent\n"
   })
 }
 

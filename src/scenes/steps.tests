@@ -2,7 +2,7 @@
 import tasks
 import server/scenarios { close, wait }
 import ../main { with_relay }
-import ./bench { Rig, first_force, join_model, last_words, login, receive, send }
+import ./bench { Rig, first_force, join_model, last_words, login, receive, send, small_rig }
 
 with scenarios
 
@@ -128,5 +128,36 @@ test "a model that dials in after its run has ended can name it, and get its for
       == "run {run} next=2 position=160 low=-5000 high=8000 step=4 guess=6\n"
     expect send("model", "step 1 160\nstep 2 0\n") == "{first_force}error run_ended\n"
     if has_next_run { rig.expect_hold(1, 0) }
+  })
+}
+
+test "models that send the same target each get its one force" {
+  with_relay(() => {
+    var rig = Rig.start(small_rig, steady_force: 480)
+    for i in 0..2 { join_model("model-{i}") }
+    replies = simulate(only: [], () => tasks.map_index(2, i => send("model-{i}", "step 1 160\n")))
+    expect replies == ["", ""]
+    expect rig.play(2) == [(50, "move"), (160, "arrive")]
+    for i in 0..2 {
+      expect receive("model-{i}") == "force 1 480 tick=2 guessed=0 held=0 error=0 gap=0\n"
+    }
+
+    expect send("model-0", "report\n") == "report {rig.run} steps=1 guesses=0 worst_error=0\n"
+  })
+}
+
+test "a rig with no travel takes steps to where it stands, and no others" {
+  (accel, timing) = each(("", ""), (" accel=1000000", " stride=0 behind=0"))
+  line = small_rig.replace("position=0 low=-5000 high=5000", "position=7 low=7 high=7{accel}")
+  with_relay(() => {
+    var rig = Rig.start(line, steady_force: 480)
+    join_model()
+    for target in [6, 8] {
+      expect send("model", "step 1 {target}\n") == "error outside_travel\n"
+    }
+
+    expect send("model", "step 1 7\n") == ""
+    expect rig.play(5) == [(7, "move"), (7, "arrive"), (7, "extend"), (7, "slow"), (7, "hold")]
+    expect receive("model") == "force 1 480 tick=2 guessed=0 held=0 error=0 gap=0{timing}\n"
   })
 }

@@ -147,3 +147,16 @@ test "of models that disagree at once on whether a step is a stop, the rig obeys
     expect receive("model-{winner}") == "{prompt_force(1, 2)}\n"
   })
 }
+
+test "a late stop doesn't carry on from its guess, even if that's exact" {
+  with_relay(() => {
+    var rig = Rig.start(large_rig.replace("guess=10", "guess=20"), steady_force: 480)
+    join_model()
+    for step in 1..=5 { rig.take_step("step {step} {step * 1_000_000}\n") }
+    rig.play(7)
+    expect rig.take_step("step 6 6000000 stop\n")
+      == "force 6 480 tick=64 guessed=7 held=0 error=0 gap=-300000\n"
+    expect rig.ticks.all(tick => tick.0 <= 6_000_000)
+    rig.expect_hold(30, 6_000_000)
+  })
+}
