@@ -9,6 +9,17 @@ pub type GuessTicks = Int where 0 <= it <= 1_000_000
 
 pub data Pace { step_ticks: StepTicks, guess_ticks: GuessTicks }
 
+// What the relay did while it waited for a step. All of it is 0 if the step was on time.
+pub data Delay {
+  guessed_ticks: Size = 0,
+  held_ticks: Size = 0,
+  error: Offset = 0,  // the target that the guess was based on, less the real one
+  gap: Offset = 0,    // where the guess had taken the rig, less the real target
+}
+
+// The difference between a target and a prediction, which may lie far outside the travel.
+pub type Offset = Int where -800_000_000_000 <= it <= 800_000_000_000
+
 // Why a tick's target is what it is.
 pub table Mode | is_guess: Bool {
   move         | false  // on the way to the model's target
@@ -34,6 +45,7 @@ pub type Motion {
   pub readonly trend: Trend,
   pub readonly is_stop: Bool = false,          // whether the model's latest target is a stop
   pub readonly guessed_ticks: GuessTicks = 0,  // since the model's latest target came
+  pub readonly held_ticks: Size = 0,           // since then too, unless it's a stop
   pub readonly ticks_left: Size = 0,           // of the plan
   plan: Plan? = none,                          // none while the model is awaited
 
@@ -103,18 +115,28 @@ pub spec fn Motion.max_ticks_per_move(self) -> Int {
   max(@pace.step_ticks, @pace.guess_ticks) + 2 * limits.ticks_to_cover(limits.high - limits.low) + 1
 }
 
+// Measures the wait for the model's next target, if that comes now.
+pub fn Motion.delay_of(self, target: Position) -> Delay {
+  if @guessed_ticks == 0 { return Delay { held_ticks: @held_ticks } }
+  Delay {
+    guessed_ticks: @guessed_ticks,
+    held_ticks: @held_ticks,
+    error: @trend.predicted_target() - target,
+    gap: @position() - target,
+  }
+}
+
 // Sets off for the model's next target, from wherever the rig is and at the velocity that it has.
-// `held_ticks` is how long it has held since the last one.
-pub fn Motion.head_for(edit self, target: Position, held_ticks: Size = 0, is_stop: Bool = false) {
+pub fn Motion.head_for(edit self, target: Position, is_stop: Bool) {
   proved require @actuator.limits.is_in_travel(target)
   claim @destination() == target and @max_ticks_to_go() <= @max_ticks_per_move()
   claim @actuator == old @actuator and @pace == old @pace and @is_stop == is_stop
   claim if @actuator.limits.max_change is not none {
-    @ticks_left >= @pace.step_ticks - old @guessed_ticks - held_ticks
+    @ticks_left >= @pace.step_ticks - old @guessed_ticks - old @held_ticks
   }
 
   limits = @actuator.limits
-  error = @trend.predicted_target() - target
+  delay = @delay_of(target)
 
   // A curve that's at rest has no velocity to pass at, and forgets the earlier targets.
   @trend = if is_stop { Trend.at_rest(target) } else { @trend.followed_by(target) }
@@ -126,19 +148,20 @@ pub fn Motion.head_for(edit self, target: Position, held_ticks: Size = 0, is_sto
       most: min(stoppable_stride(@pace.guess_ticks, limit), limits.max_per_tick),
     }
 
-    ticks_until_due = @pace.step_ticks - @guessed_ticks - held_ticks
+    ticks_until_due = @pace.step_ticks - @guessed_ticks - @held_ticks
     path = Approach(@actuator, limit, pass, ticks_until_due)
     @ticks_left = path.ticks
     @plan = :approach(path)
   } else {
-    is_late = @guessed_ticks > 0 or held_ticks > 0
-    blend = if is_late and not is_stop { @late_blend(error) } else { @plain_blend() }
+    is_late = @guessed_ticks > 0 or @held_ticks > 0
+    blend = if is_late and not is_stop { @late_blend(delay.error) } else { @plain_blend() }
     @ticks_left = blend.ticks
     @plan = :blend(blend)
   }
 
   @is_stop = is_stop
   @guessed_ticks = 0
+  @held_ticks = 0
   @remainder = 0.0
 }
 
@@ -199,6 +222,7 @@ pub fn Motion.tick(edit self) -> Mode {
 
   claim if result is :move { @max_ticks_to_go() < (old self).max_ticks_to_go() }
   claim @guessed_ticks == old @guessed_ticks + if result.is_guess { 1 } else { 0 }
+  claim @held_ticks == old @held_ticks + if result is :hold and not @is_stop { 1 } else { 0 }
   claim if result is :hold {
     @position() == (old self).position() and (@is_stop or @guessed_ticks == @pace.guess_ticks)
   }
@@ -213,6 +237,7 @@ pub fn Motion.tick(edit self) -> Mode {
 
   @actuator.move_toward(@position())
   @velocity = 0.0
+  if not @is_stop { @held_ticks += 1 }
   :hold
 }
 

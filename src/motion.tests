@@ -18,8 +18,8 @@ fn Motion.ticks(edit self, count: Int) -> List<(Mode, Int)> {
 }
 
 // Returns each position on the way to the target.
-fn Motion.go_to(edit self, target: Position, is_stop: Bool = false, held: Size = 0) -> List<Int> {
-  @head_for(target, held, is_stop)
+fn Motion.go_to(edit self, target: Position, is_stop: Bool = false) -> List<Int> {
+  @head_for(target, is_stop)
   var positions = List<Int>()
   while @destination() is not none {
     _ = @tick()
@@ -31,10 +31,7 @@ fn Motion.go_to(edit self, target: Position, is_stop: Bool = false, held: Size =
 
 // Returns where the rig is, and each position until a step that's that many ticks late arrives.
 fn Motion.go_late(edit self, late: Size, target: Position) -> List<Int> {
-  start = @position()
-  waits = @ticks(late)
-  held = waits.count(tick => tick.0 is :hold)
-  [start] + waits.map(tick => tick.1) + @go_to(target, held: held)
+  [@position()] + @ticks(late).map(tick => tick.1) + @go_to(target)
 }
 
 fn last_stride(path: [Int]) -> Int { path[path.size - 1] - path[path.size - 2] }
@@ -71,7 +68,7 @@ test "ticks that were spent holding aren't made up" {
   _ = motion.ticks(2)
 
   // The last tick is the one that has the curve's stride.
-  path = motion.go_to(2560, held: 2 - guess_ticks)
+  path = motion.go_to(2560)
   expect path.size == 4 - guess_ticks + 1 and last_stride(path) == 310
 }
 
@@ -165,10 +162,9 @@ fn expect_smooth(limits: Limits, pace: Pace, steps: [(Position, Size)], stops: [
   stop_limit = max(move_limit, top / max(pace.guess_ticks.ceil_div(2), 1) + 2)
 
   var motion = motion_at_zero(limits, pace.step_ticks, pace.guess_ticks)
-  var position = 0, velocity = 0, was_slowing = false, held = 0
+  var position = 0, velocity = 0, was_slowing = false
   for index, (target, delay) in steps {
-    moves = motion.go_to(target, stops.get(index) == true, held).map(next => (Mode.move, next))
-    held = if motion.is_stop { 0 } else { max(delay - pace.guess_ticks, 0) }
+    moves = motion.go_to(target, stops.get(index) == true).map(next => (Mode.move, next))
     for (mode, next) in moves + motion.ticks(delay) {
       // Half of a tick's change of speed only shows in the next tick's distance.
       limit = if was_slowing or mode is :slow | :hold { stop_limit } else { move_limit }
@@ -259,10 +255,9 @@ test "changes of speed are spread out at the slowest pace, over the longest trav
 
 // In a short travel the rig never nears its top speed, so even a dead stop passes `expect_smooth`.
 fn expect_as_planned(limits: Limits, pace: Pace, steps: [(Position, Size)], stops: [Bool] = []) {
-  var motion = motion_at_zero(limits, pace.step_ticks, pace.guess_ticks), held = 0
+  var motion = motion_at_zero(limits, pace.step_ticks, pace.guess_ticks)
   for index, (target, delay) in steps {
-    motion.head_for(target, held, stops.get(index) == true)
-    held = if motion.is_stop { 0 } else { max(delay - pace.guess_ticks, 0) }
+    motion.head_for(target, stops.get(index) == true)
     some(:blend(plan)) = motion.plan else panic("it has just set off")
     for ticks_left in reverse 0..plan.ticks {
       (previous, planned) = (motion.position(), plan.at(ticks_left).0)
@@ -580,7 +575,7 @@ test "a limited rig keeps time on a sway, even if every step comes with one tick
 
 test "if a plan ever runs out short of its target, the rig still gets there" {
   var motion = limited(100, 10, 0)
-  motion.head_for(5000)
+  motion.head_for(5000, false)
   _ = motion.ticks(3)
   motion.ticks_left = 0
   strides = motion.strides(60)
@@ -605,7 +600,7 @@ test "a limited rig keeps every promise, and arrives within README.md's bound" (
   var motion = motion_at_zero(limits, step_ticks, guess_ticks), path: List<Int> = [0, 0], waited = 0
   for at, (target, delay) in steps.first_items(12) {
     is_stop = stops.get(at) == true
-    motion.head_for(target * reach, waited - motion.guessed_ticks, is_stop)
+    motion.head_for(target * reach, is_stop)
     ticks = motion.ticks_left
     expect waited + ticks >= step_ticks and (ticks <= step_ticks or F64(ticks) <= bound)
     for index, (mode, position) in motion.ticks(ticks + delay) {

@@ -5,8 +5,8 @@ import server/listener { Connection, EndReason }
 import ./actuator { Actuator, ActuatorAtRest, Limits, Position, Speed }
 import ./curve { StepTicks }
 import ./lab { Briefing, RunId }
-import ./motion { GuessTicks, Mode, Pace }
-import ./run { Delay, Force, Guess, Step, Timing }
+import ./motion { Delay, GuessTicks, Mode, Pace }
+import ./run { Force, Guess, Step, Timing }
 
 const max_line_size = 512
 

@@ -1,22 +1,11 @@
 // One run of the rig. It numbers the rig's ticks and the model's steps, and pairs each step with
 // the force of the tick that reached its target.
 import ./actuator { ActuatorAtRest, Position, Stride }
-import ./motion { Mode, Motion, Pace }
+import ./motion { Delay, Mode, Motion, Pace }
 import ./paged_list { PagedList }
 
 // In millinewtons. The relay only passes it on.
 pub type Force = Int
-
-// What the relay did while it waited for a step. All of it is 0 if the step was on time.
-pub data Delay {
-  guessed_ticks: Size = 0,
-  held_ticks: Size = 0,
-  error: Offset = 0,  // the target that the guess was based on, less the real one
-  gap: Offset = 0,    // where the guess had taken the rig, less the real target
-}
-
-// The difference between a target and a prediction, which may lie far outside the travel.
-pub type Offset = Int where -800_000_000_000 <= it <= 800_000_000_000
 
 // A step that has its force, which the rig measured at `tick`. Its number is its place in the run.
 pub data Step { target: Position, is_stop: Bool = false, tick: Size, force: Force, delay: Delay }
@@ -158,11 +147,12 @@ pub type Run {
   claim if @keeps_time() and @open_step is some(open) and open.is_stop { open.stride == 0 }
 
   // Unless it's a stop, the ticks since the rig reached the model's latest target are guessed up to
-  // the allowed number, and no further.
+  // the allowed number, and held from then on.
   claim if not @is_stop(@step_count()) and arrived_at(@steps, @open_step) is some(tick) {
     @motion.guessed_ticks == min(@ticks - tick, @motion.pace.guess_ticks)
+      and @motion.held_ticks == @ticks - tick - @motion.guessed_ticks
   } else {
-    @motion.guessed_ticks == 0
+    @motion.guessed_ticks == 0 and @motion.held_ticks == 0
   }
 
   // The rig was told that just those were guesses, and to hold for the rest.
@@ -372,11 +362,11 @@ pub fn Run.request(edit self, number: Size, target: Int, is_stop: Bool = false) 
 
   if number != @steps.size + 1 { fail StepRefusal.wrong_step }
   if not @motion.actuator.limits.is_in_travel(target) { fail StepRefusal.outside_travel }
-  delay = @delay_of(target)
+  delay = @motion.delay_of(target)
   due = (@awaited_since() else @ticks) + @motion.pace.step_ticks
   @open_step = OpenStep { target, is_stop, delay, due }
   @requested_at = proof_only(@requested_at + [@ticks])
-  @motion.head_for(target, delay.held_ticks, is_stop)
+  @motion.head_for(target, is_stop)
 }
 
 // Returns the step once it has its force.
@@ -429,20 +419,4 @@ pub fn Run.request_of(self, number: Size) -> (Int, Bool)? {
 fn Run.awaited_since(self) -> Size? {
   previous = try @steps.last()
   if previous.is_stop { none } else { previous.tick }
-}
-
-// Measures the wait for the next step, now that its target has come.
-fn Run.delay_of(self, target: Position) -> Delay {
-  proved require @open_step is none
-
-  since = @awaited_since() else return Delay {}
-  guessed_ticks = @motion.guessed_ticks
-  held_ticks = @ticks - since - guessed_ticks
-  if guessed_ticks == 0 { return Delay { held_ticks } }
-  Delay {
-    guessed_ticks,
-    held_ticks,
-    error: @motion.trend.predicted_target() - target,
-    gap: @motion.position() - target,
-  }
 }
