@@ -6,8 +6,8 @@ import clock
 import tasks
 import server/config
 import ./actuator { Actuator, ActuatorAtRest, Position }
-import ./motion { Mode, Pace }
-import ./run { Force, Guess, Reading, RigFault, Run, StepRefusal }
+import ./motion { Mode, Pace, Request }
+import ./run { Accepted, Force, Reading, RigFault, Run, StepRefusal }
 
 // Woken when a run starts or ends, and when a step gets its force.
 pub const changed = tasks.Notify.new()
@@ -209,7 +209,7 @@ pub fn Lab.briefing(self, wanted: RunId?) -> Briefing? {
   }
 }
 
-pub fn Lab.request(edit self, id: RunId, number: Size, target: Int, is_stop: Bool)
+pub fn Lab.request(edit self, id: RunId, number: Size, request: Request)
     fails LabRefusal | StepRefusal {
   claim never panics
 
@@ -217,16 +217,16 @@ pub fn Lab.request(edit self, id: RunId, number: Size, target: Int, is_stop: Boo
   // but a lack of memory refuses the live run's next step, if it's inside the travel. Any other
   // step is refused and changes nothing, so one that was meant for an earlier run never moves the
   // rig.
-  claim if (old self).run_with(id) is some(run) and run.request_of(number) == (target, is_stop) {
+  claim if (old self).run_with(id) is some(run) and run.request_of(number) == request {
     succeeds and identical(self, old self)
   } else if id == old @latest_id
       and old @live is some(run)
       and run.open_step is none
       and number == run.steps.size + 1
-      and run.motion.actuator.limits.is_in_travel(target) {
+      and run.motion.actuator.limits.is_in_travel(request.target) {
     if succeeds {
       @live is some(later)
-        and later.request_of(number) == (target, is_stop)
+        and later.request_of(number) == request
         and later.ticks == run.ticks
         and later.measured_ticks == run.measured_ticks
     } else {
@@ -248,15 +248,15 @@ pub fn Lab.request(edit self, id: RunId, number: Size, target: Int, is_stop: Boo
   claim old @past.size - @past.size
     <= config.has_memory_for_growth.calls.count(call => call.result == false)
 
-  if @run(id)?.request_of(number) == (target, is_stop) { return }
-  if @live_run(id) is some(run) and run.can_add_step(number, target) {
+  if @run(id)?.request_of(number) == request { return }
+  if @live_run(id) is some(run) and run.can_add_step(number, request) {
     bytes = run.steps.bytes_to_push(bytes_per_step)
       + if run.keeps_time() { run.timings.bytes_to_push(bytes_per_timing) } else { 0 }
     make_room(edit @past, bytes)
   }
 
   edit run = @live_run(id) else fail LabRefusal.run_ended
-  run.request(number, target, is_stop)
+  run.request(number, request)
 }
 
 // Forgets the oldest runs until that many more bytes fit.
@@ -309,7 +309,7 @@ pub fn Lab.total_behind(self, id: RunId) -> Size? fails LabRefusal {
   if run.keeps_time() { run.total_behind } else { none }
 }
 
-pub fn Lab.guess(self, id: RunId, number: Size) -> Guess? fails LabRefusal {
+pub fn Lab.guess(self, id: RunId, number: Size) -> Accepted? fails LabRefusal {
   claim if @run_with(id) is some(run) {
     succeeds and result == run.guess(number)
   } else {

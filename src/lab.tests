@@ -1,4 +1,5 @@
 import ./actuator { Limits }
+import ./motion { pass_at }
 
 const limits = Limits { low: -5000, high: 8000, max_per_tick: 500 }
 
@@ -6,7 +7,7 @@ const limits = Limits { low: -5000, high: 8000, max_per_tick: 500 }
 fn Lab.start_with_force(edit self, force: Force) -> RunId {
   rig = Actuator.at(0, limits) else panic("0 is outside")
   id = @start(rig, Pace { step_ticks: 1, guess_ticks: 0 })
-  @request(id, 1, 0, false)
+  @request(id, 1, pass_at(0))
   expect @tick(id, 1) == (0, :arrive)
   @measure(id, 1, force)
   id

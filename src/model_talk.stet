@@ -2,16 +2,17 @@
 // that loses it can dial in again, join, and repeat the step that it was waiting on.
 import server/listener { Connection, EndReason }
 import ./lab { Briefing, RunId, Shared }
+import ./motion { Request }
 import ./protocol
 import ./report
 import ./turns
 
 pub fn serve(edit connection: Connection) {
   // Each step is the model's latest line, and goes to the run that it last joined.
-  claim before take_step(_, id, number, target, is_stop) {
+  claim before take_step(_, id, number, request) {
     last join returned id
       and last protocol.next_line returned line
-      and protocol.parse_model_command(line) == :step(number, target, is_stop)
+      and protocol.parse_model_command(line) == :step(number, request)
   }
 
   // It only joins the run that it asked for.
@@ -37,8 +38,8 @@ pub fn serve(edit connection: Connection) {
         none => connection.send("error no_such_run\n")
       }
       :report(id) => report.send(edit connection, id)
-      :step(number, target, is_stop) => match joined {
-        some(id) => take_step(edit connection, id, number, target, is_stop)
+      :step(number, request) => match joined {
+        some(id) => take_step(edit connection, id, number, request)
         none => connection.send("error not_joined\n")
       }
     }
@@ -73,8 +74,8 @@ fn join(edit connection: Connection, briefing: Briefing) -> RunId {
 }
 
 // Sends one reply, which is the step's force or the reason that there's none.
-fn take_step(edit connection: Connection, id: RunId, number: Size, target: Int, is_stop: Bool) {
-  claim Shared.request(id, number, target, is_stop) called and Shared.request.calls.size == 1
+fn take_step(edit connection: Connection, id: RunId, number: Size, request: Request) {
+  claim Shared.request(id, number, request) called and Shared.request.calls.size == 1
   claim Connection.send.calls.size <= 1
   claim if succeeds { Connection.send called }
 
@@ -92,9 +93,7 @@ fn take_step(edit connection: Connection, id: RunId, number: Size, target: Int, 
     }
   }
 
-  Shared.request(id, number, target, is_stop) catch refusal {
-    return connection.send("error {refusal}\n")
-  }
+  Shared.request(id, number, request) catch refusal { return connection.send("error {refusal}\n") }
 
   wait_until(edit connection, () => Shared.step(id, number) is not none or not Shared.is_live(id))
   reading = Shared.step(id, number) else return connection.send("error run_ended\n")

@@ -9,6 +9,9 @@ pub type GuessTicks = Int where 0 <= it <= 1_000_000
 
 pub data Pace { step_ticks: StepTicks, guess_ticks: GuessTicks }
 
+// What the model asks for in a step. Until that's accepted, the target may be anywhere.
+pub data Request { target: Int, is_stop: Bool }
+
 // What the relay did while it waited for a step. All of it is 0 if the step was on time.
 pub data Delay {
   guessed_ticks: Size = 0,
@@ -127,14 +130,15 @@ pub fn Motion.delay_of(self, target: Position) -> Delay {
 }
 
 // Sets off for the model's next target, from wherever the rig is and at the velocity that it has.
-pub fn Motion.head_for(edit self, target: Position, is_stop: Bool) {
-  proved require @actuator.limits.is_in_travel(target)
-  claim @destination() == target and @max_ticks_to_go() <= @max_ticks_per_move()
-  claim @actuator == old @actuator and @pace == old @pace and @is_stop == is_stop
+pub fn Motion.head_for(edit self, request: Request) {
+  proved require @actuator.limits.is_in_travel(request.target)
+  claim @destination() == request.target and @max_ticks_to_go() <= @max_ticks_per_move()
+  claim @actuator == old @actuator and @pace == old @pace and @is_stop == request.is_stop
   claim if @actuator.limits.max_change is not none {
     @ticks_left >= @pace.step_ticks - old @guessed_ticks - old @held_ticks
   }
 
+  Request { target, is_stop } = request
   limits = @actuator.limits
   delay = @delay_of(target)
 

@@ -3,6 +3,10 @@ import ./actuator { Limits }
 
 const roomy = Limits { low: -100_000_000, high: 100_000_000, max_per_tick: 1_000_000 }
 
+pub fn pass_at(target: Int) -> Request { Request { target, is_stop: false } }
+
+pub fn stop_at(target: Int) -> Request { Request { target, is_stop: true } }
+
 fn motion_at_zero(limits: Limits, step_ticks: StepTicks, guess_ticks: GuessTicks) -> Motion {
   Motion(Actuator.at(0, limits) else panic("0 is outside"), Pace { step_ticks, guess_ticks })
 }
@@ -19,7 +23,7 @@ fn Motion.ticks(edit self, count: Int) -> List<(Mode, Int)> {
 
 // Returns each position on the way to the target.
 fn Motion.go_to(edit self, target: Position, is_stop: Bool = false) -> List<Int> {
-  @head_for(target, is_stop)
+  @head_for(Request { target, is_stop })
   var positions = List<Int>()
   while @destination() is not none {
     _ = @tick()
@@ -257,7 +261,7 @@ test "changes of speed are spread out at the slowest pace, over the longest trav
 fn expect_as_planned(limits: Limits, pace: Pace, steps: [(Position, Size)], stops: [Bool] = []) {
   var motion = motion_at_zero(limits, pace.step_ticks, pace.guess_ticks)
   for index, (target, delay) in steps {
-    motion.head_for(target, stops.get(index) == true)
+    motion.head_for(Request { target, is_stop: stops.get(index) == true })
     some(:blend(plan)) = motion.plan else panic("it has just set off")
     for ticks_left in reverse 0..plan.ticks {
       (previous, planned) = (motion.position(), plan.at(ticks_left).0)
@@ -575,7 +579,7 @@ test "a limited rig keeps time on a sway, even if every step comes with one tick
 
 test "if a plan ever runs out short of its target, the rig still gets there" {
   var motion = limited(100, 10, 0)
-  motion.head_for(5000, false)
+  motion.head_for(pass_at(5000))
   _ = motion.ticks(3)
   motion.ticks_left = 0
   strides = motion.strides(60)
@@ -600,7 +604,7 @@ test "a limited rig keeps every promise, and arrives within README.md's bound" (
   var motion = motion_at_zero(limits, step_ticks, guess_ticks), path: List<Int> = [0, 0], waited = 0
   for at, (target, delay) in steps.first_items(12) {
     is_stop = stops.get(at) == true
-    motion.head_for(target * reach, is_stop)
+    motion.head_for(Request { target: target * reach, is_stop })
     ticks = motion.ticks_left
     expect waited + ticks >= step_ticks and (ticks <= step_ticks or F64(ticks) <= bound)
     for index, (mode, position) in motion.ticks(ticks + delay) {
@@ -693,7 +697,7 @@ test "a limited rig doesn't even arrive at a stop with a stride of 1 nm" {
 test "if a stop's plan ever runs out short of its target, the rig still comes to rest there" {
   target = each(250, -250)
   var motion = limited(100, 10, 6)
-  motion.head_for(target, is_stop: true)
+  motion.head_for(stop_at(target))
   motion.ticks_left = 0
   expect motion.strides(5).map(((mode, stride)) => (mode, stride.abs()))
     == [(:move, 100), (:move, 100), (:move, 50), (:arrive, 0), (:hold, 0)]

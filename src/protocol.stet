@@ -5,8 +5,8 @@ import server/listener { Connection, EndReason }
 import ./actuator { Actuator, ActuatorAtRest, Limits, Position, Speed }
 import ./curve { StepTicks }
 import ./lab { Briefing, RunId }
-import ./motion { Delay, GuessTicks, Mode, Pace }
-import ./run { Force, Guess, Step, Timing }
+import ./motion { Delay, GuessTicks, Mode, Pace, Request }
+import ./run { Accepted, Force, Step, Timing }
 
 const max_line_size = 512
 
@@ -149,17 +149,14 @@ pub fn parse_rig_command(line: Str) -> RigCommand? {
   }
 }
 
-pub type ModelCommand =
-  | join(RunId?)
-  | step(number: Size, target: Int, is_stop: Bool)
-  | report(RunId?)
+pub type ModelCommand = join(RunId?) | step(number: Size, request: Request) | report(RunId?)
 
 pub fn parse_model_command(line: Str) -> ModelCommand? {
   spec words = line.word_list()
   claim match result {
-    some(:step(number, target, false)) =>
+    some(:step(number, Request { target, is_stop: false })) =>
       words is ["step", a, b] and parsed_int(a) == number and parsed_int(b) == target
-    some(:step(number, target, true)) =>
+    some(:step(number, Request { target, is_stop: true })) =>
       words is ["step", a, b, "stop"] and parsed_int(a) == number and parsed_int(b) == target
     some(:join(none)) => words is ["join"]
     some(:join(some(id))) => words is ["join", a] and parsed_int(a) == id
@@ -171,8 +168,10 @@ pub fn parse_model_command(line: Str) -> ModelCommand? {
   match line.words().list() {
     ["join"] => :join(none)
     ["join", id] => :join(try parse_number(id))
-    ["step", number, target] => :step(try parse_number(number), try target.to_int(), false)
-    ["step", number, target, "stop"] => :step(try parse_number(number), try target.to_int(), true)
+    ["step", number, target] =>
+      :step(try parse_number(number), Request { target: try target.to_int(), is_stop: false })
+    ["step", number, target, "stop"] =>
+      :step(try parse_number(number), Request { target: try target.to_int(), is_stop: true })
     ["report"] => :report(none)
     ["report", id] => :report(try parse_number(id))
     else => none
@@ -203,10 +202,10 @@ pub fn force_line(number: Size, step: Step, timing: Timing?) -> Text {
   "{start} {delay_fields(step.delay)}{timing_fields(timing)}\n"
 }
 
-pub fn guess_line(number: Size, guess: Guess) -> Text {
-  claim result == "guess {number} target={guess.target} {delay_fields(guess.delay)}\n"
+pub fn guess_line(number: Size, guess: Accepted) -> Text {
+  claim result == "guess {number} target={guess.request.target} {delay_fields(guess.delay)}\n"
 
-  "guess {number} target={guess.target} {delay_fields(guess.delay)}\n"
+  "guess {number} target={guess.request.target} {delay_fields(guess.delay)}\n"
 }
 
 fn delay_fields(delay: Delay) -> Text {

@@ -1,3 +1,5 @@
+import ./motion { pass_at, stop_at }
+
 const declaration = "start position=7 low=-50 high=80 speed=2999 rate=1000 step=4 guess=6"
 
 test "a declaration's speed is rounded down to a whole distance for each tick" {
@@ -61,8 +63,8 @@ test "the rig's lines hold whole numbers" {
 test "a command's numbers are read exactly, whatever their size" (number: Size, value: Int) {
   expect parse_rig_command("tick {number}") == :tick(number)
   expect parse_rig_command("force {number} {value}") == :force(number, value)
-  expect parse_model_command("step {number} {value}") == :step(number, value, false)
-  expect parse_model_command("step {number} {value} stop") == :step(number, value, true)
+  expect parse_model_command("step {number} {value}") == :step(number, pass_at(value))
+  expect parse_model_command("step {number} {value} stop") == :step(number, stop_at(value))
   expect parse_model_command("join {number}") == :join(number)
   expect parse_model_command("report {number}") == :report(number)
 }

@@ -1,14 +1,14 @@
 // One run of the rig. It numbers the rig's ticks and the model's steps, and pairs each step with
 // the force of the tick that reached its target.
 import ./actuator { ActuatorAtRest, Position, Stride }
-import ./motion { Delay, Mode, Motion, Pace }
+import ./motion { Delay, Mode, Motion, Pace, Request }
 import ./paged_list { PagedList }
 
 // In millinewtons. The relay only passes it on.
 pub type Force = Int
 
 // A step that has its force, which the rig measured at `tick`. Its number is its place in the run.
-pub data Step { target: Position, is_stop: Bool = false, tick: Size, force: Force, delay: Delay }
+pub data Step { request: Request, tick: Size, force: Force, delay: Delay }
 
 // How the rig reached a step: its stride in that tick, and how many ticks after the step was due.
 pub data Timing { stride: Stride, behind: Size }
@@ -20,8 +20,7 @@ pub data Reading { step: Step, timing: Timing? }
 // begins afresh, after it was accepted. `arrival` is the tick that reached its target, once one
 // has, and `stride` is that tick's.
 pub data OpenStep {
-  target: Position,
-  is_stop: Bool,
+  request: Request,
   delay: Delay,
   due: DueTick,
   arrival: Size? = none,
@@ -30,8 +29,8 @@ pub data OpenStep {
 
 pub type DueTick = Int where 0 <= it <= 1 << 57
 
-// A step whose target came after the relay had begun to guess.
-pub data Guess { target: Position, delay: Delay }
+// What's known of a step from when it's accepted, with or without a force.
+pub data Accepted { request: Request, delay: Delay }
 
 pub type RigFault = wrong_tick
 
@@ -84,7 +83,7 @@ pub type Run {
   // Each step has one force, which was measured when the rig was commanded to that step's target.
   claim every step in @steps.items {
     1 <= step.tick <= @measured_ticks
-      and @targets.get(step.tick - 1) == step.target
+      and @targets.get(step.tick - 1) == step.request.target
       and @modes.get(step.tick - 1) == :arrive
       and @forces.get(step.tick - 1) == step.force
   }
@@ -93,10 +92,10 @@ pub type Run {
   claim match @open_step {
     none => @motion.destination() is none
     some(open) => match open.arrival {
-      none => @motion.destination() == open.target
+      none => @motion.destination() == open.request.target
       some(tick) => @motion.destination() is none
         and @measured_ticks < tick <= @ticks
-        and @targets.get(tick - 1) == open.target
+        and @targets.get(tick - 1) == open.request.target
         and @modes.get(tick - 1) == :arrive
     }
   }
@@ -136,15 +135,15 @@ pub type Run {
   // Once a stop has arrived, every tick is a hold at its target until the next step is accepted.
   claim @motion.is_stop == @is_stop(@step_count())
   claim if @is_stop(@step_count()) and arrived_at(@steps, @open_step) is some(tick) {
-    @accepted(@step_count())?.0 == @motion.position()
+    @accepted(@step_count())?.request.target == @motion.position()
       and every at in tick..@ticks { @modes[at] == :hold and @targets[at] == @motion.position() }
   }
 
   // In a run that keeps time, the rig is at rest when a stop arrives.
   claim every index, timing in @timings.items {
-    if @steps.items[index].is_stop { timing.stride == 0 }
+    if @steps.items[index].request.is_stop { timing.stride == 0 }
   }
-  claim if @keeps_time() and @open_step is some(open) and open.is_stop { open.stride == 0 }
+  claim if @keeps_time() and @open_step is some(open) and open.request.is_stop { open.stride == 0 }
 
   // Unless it's a stop, the ticks since the rig reached the model's latest target are guessed up to
   // the allowed number, and held from then on.
@@ -170,8 +169,8 @@ pub type Run {
   claim every method {
     number = (old self).step_count() + 1
     @step_count() <= number
-      and if @accepted(number) is some((target, _, delay)) {
-        (old self).is_true_delay(delay, target)
+      and if @accepted(number) is some(step) {
+        (old self).is_true_delay(step.delay, step.request.target)
       }
   }
 
@@ -187,38 +186,41 @@ spec fn Run.stride_at(self, tick: Int) -> Int { @target_at(tick) - @target_at(ti
 
 // When the step that follows `count` others is due.
 spec fn Run.due_at(self, count: Int) -> Int {
-  if @steps.items.get(count - 1) is some(previous) and not previous.is_stop {
+  if @steps.items.get(count - 1) is some(previous) and not previous.request.is_stop {
     return previous.tick + @motion.pace.step_ticks
   }
 
   (@requested_at.get(count) else 0) + @motion.pace.step_ticks
 }
 
-// A step's target, whether it's a stop, and its figures, from when it's accepted.
-pub spec fn Run.accepted(self, number: Int) -> (Position, Bool, Delay)? {
-  if @steps.items.get(number - 1) is some(step) { return (step.target, step.is_stop, step.delay) }
+// Claims use this to judge `Run.find`, so it mustn't call that.
+pub spec fn Run.accepted(self, number: Int) -> Accepted? {
+  if @steps.items.get(number - 1) is some(step) {
+    return Accepted { request: step.request, delay: step.delay }
+  }
+
   if number == @steps.size + 1 and @open_step is some(open) {
-    (open.target, open.is_stop, open.delay)
+    Accepted { request: open.request, delay: open.delay }
   } else {
     none
   }
 }
 
-spec fn Run.is_stop(self, number: Int) -> Bool { @accepted(number)?.1 == true }
+spec fn Run.is_stop(self, number: Int) -> Bool { @accepted(number)?.request.is_stop == true }
 
 // The target up to two steps before the latest. Before the first step, the rig was at rest, and a
 // stop counts as if it always had been.
 spec fn Run.recent_target(self, age: Int) -> Int {
   latest = @step_count()
   oldest = if @is_stop(latest) { latest } else if @is_stop(latest - 1) { latest - 1 } else { 0 }
-  @accepted(max(latest - age, oldest))?.0 else @origin
+  @accepted(max(latest - age, oldest))?.request.target else @origin
 }
 
 // Whether these are the right figures for a step that comes now. It goes only by what the model has
 // sent and the rig has been sent.
 spec fn Run.is_true_delay(self, delay: Delay, target: Int) -> Bool {
   previous = @steps.last() else return delay == Delay {}
-  if previous.is_stop { return delay == Delay {} }
+  if previous.request.is_stop { return delay == Delay {} }
   waited = @modes.slice(previous.tick, @modes.size) else return false
   position = @targets.last() else return false
   predicted = 3 * @recent_target(0) - 3 * @recent_target(1) + @recent_target(2)
@@ -289,8 +291,9 @@ pub fn Run.tick(edit self, number: Size) -> (Position, Mode) {
   // Nor does one that has arrived at a stop.
   claim if succeeds
       and arrived_at(old @steps, old @open_step) is not none
-      and @accepted(@step_count()) is some((target, true, _)) {
-    result == (target, :hold)
+      and @accepted(@step_count()) is some(latest)
+      and latest.request.is_stop {
+    result == (latest.request.target, :hold)
   }
 
   if number != @ticks + 1 { fail RigFault.wrong_tick }
@@ -312,7 +315,7 @@ pub fn Run.measure(edit self, tick: Size, force: Force) -> Bool {
   claim succeeds == (tick == old @measured_ticks + 1 and tick <= @ticks)
   claim if succeeds { @forces == old @forces + [force] }
   claim if succeeds and old @open_step is some(open) and open.arrival == tick {
-    step = Step { target: open.target, is_stop: open.is_stop, tick, force, delay: open.delay }
+    step = Step { request: open.request, tick, force, delay: open.delay }
     result and @steps.items == old @steps.items + [step] and @open_step is none
   } else {
     identical(@steps, old @steps) and @open_step == old @open_step
@@ -328,25 +331,30 @@ pub fn Run.measure(edit self, tick: Size, force: Force) -> Bool {
     @total_behind += tick - open.due
   }
 
-  @steps.push(Step { target: open.target, is_stop: open.is_stop, tick, force, delay: open.delay })
+  @steps.push(Step { request: open.request, tick, force, delay: open.delay })
   @open_step = none
   true
 }
 
-// Whether `request` would accept this as a new step.
-pub fn Run.can_add_step(self, number: Size, target: Int) -> Bool {
-  @open_step is none and number == @steps.size + 1 and @motion.actuator.limits.is_in_travel(target)
+// Whether `Run.request` would accept this as a new step.
+pub fn Run.can_add_step(self, number: Size, request: Request) -> Bool {
+  @open_step is none
+    and number == @steps.size + 1
+    and @motion.actuator.limits.is_in_travel(request.target)
 }
 
 // Takes the model's target for a step. A model that lost its connection may send a step again,
 // which changes nothing.
-pub fn Run.request(edit self, number: Size, target: Int, is_stop: Bool = false) {
+pub fn Run.request(edit self, number: Size, request: Request) {
   spec is_next = number == old @steps.size + 1 and old @open_step is none
   claim identical(@steps, old @steps) and @motion.actuator == old @motion.actuator
-  claim if is_next { succeeds == @motion.actuator.limits.is_in_travel(target) }
-  claim if succeeds { @request_of(number) == (target, is_stop) }
+  claim if is_next {
+    succeeds == @motion.actuator.limits.is_in_travel(request.target)
+  }
+
+  claim if succeeds { @request_of(number) == request }
   claim if (old self).request_of(number) is some(earlier) {
-    if earlier == (target, is_stop) { succeeds } else { fails :changed_target }
+    if earlier == request { succeeds } else { fails :changed_target }
   }
 
   claim if succeeds and is_next {
@@ -356,17 +364,17 @@ pub fn Run.request(edit self, number: Size, target: Int, is_stop: Bool = false) 
   }
 
   if @request_of(number) is some(earlier) {
-    if earlier != (target, is_stop) { fail StepRefusal.changed_target }
+    if earlier != request { fail StepRefusal.changed_target }
     return
   }
 
   if number != @steps.size + 1 { fail StepRefusal.wrong_step }
-  if not @motion.actuator.limits.is_in_travel(target) { fail StepRefusal.outside_travel }
-  delay = @motion.delay_of(target)
+  if not @motion.actuator.limits.is_in_travel(request.target) { fail StepRefusal.outside_travel }
+  delay = @motion.delay_of(request.target)
   due = (@awaited_since() else @ticks) + @motion.pace.step_ticks
-  @open_step = OpenStep { target, is_stop, delay, due }
+  @open_step = OpenStep { request, delay, due }
   @requested_at = proof_only(@requested_at + [@ticks])
-  @motion.head_for(target, is_stop)
+  @motion.head_for(request)
 }
 
 // Returns the step once it has its force.
@@ -386,37 +394,37 @@ pub fn Run.reading(self, number: Size) -> Reading? {
 
 // Returns none unless the step was guessed. The rig may be lost before it reaches a step, so one
 // that has no force counts too.
-pub fn Run.guess(self, number: Size) -> Guess? {
+pub fn Run.guess(self, number: Size) -> Accepted? {
   claim result
-    == if @accepted(number) is some((target, _, delay)) and delay.guessed_ticks > 0 {
-      some(Guess { target, delay })
+    == if @accepted(number) is some(step) and step.delay.guessed_ticks > 0 {
+      some(step)
     } else {
       none
     }
 
-  guess = if number == @steps.size + 1 {
-    open = try @open_step
-    Guess { target: open.target, delay: open.delay }
-  } else {
-    step = try @step(number)
-    Guess { target: step.target, delay: step.delay }
-  }
-
-  if guess.delay.guessed_ticks > 0 { guess } else { none }
+  step = try @find(number)
+  if step.delay.guessed_ticks > 0 { step } else { none }
 }
 
-// The target that was accepted for a step, with or without a force, and whether it's a stop.
-pub fn Run.request_of(self, number: Size) -> (Int, Bool)? {
-  claim result?.0 == @accepted(number)?.0 and result?.1 == @accepted(number)?.1
+// What was accepted for a step, with or without a force.
+pub fn Run.request_of(self, number: Size) -> Request? {
+  claim result == @accepted(number)?.request
 
-  if number == @steps.size + 1 and @open_step is some(open) { return (open.target, open.is_stop) }
+  @find(number)?.request
+}
+
+fn Run.find(self, number: Size) -> Accepted? {
+  if number == @steps.size + 1 and @open_step is some(open) {
+    return Accepted { request: open.request, delay: open.delay }
+  }
+
   step = try @step(number)
-  (step.target, step.is_stop)
+  Accepted { request: step.request, delay: step.delay }
 }
 
 // The tick from which the next step is awaited. Returns none if it begins afresh, as the first step
 // or after a stop, since it may then come at any time.
 fn Run.awaited_since(self) -> Size? {
   previous = try @steps.last()
-  if previous.is_stop { none } else { previous.tick }
+  if previous.request.is_stop { none } else { previous.tick }
 }
