@@ -1,5 +1,7 @@
 import math { tau }
-import ./actuator { Limits }
+import ./actuator { Limits, Speed }
+import ./approach { Approach, Pass }
+import ./curve { Blend, Waypoint }
 
 const roomy = Limits { low: -100_000_000, high: 100_000_000, max_per_tick: 1_000_000 }
 
@@ -262,7 +264,8 @@ fn expect_as_planned(limits: Limits, pace: Pace, steps: [(Position, Size)], stop
   var motion = motion_at_zero(limits, pace.step_ticks, pace.guess_ticks)
   for index, (target, delay) in steps {
     motion.head_for(Request { target, is_stop: stops.get(index) == true })
-    some(:blend(plan)) = motion.plan else panic("it has just set off")
+    :without_accel(steering) = motion.steering else panic("it has no limit")
+    plan = without_accel.plan_of(steering)
     for ticks_left in reverse 0..plan.ticks {
       (previous, planned) = (motion.position(), plan.at(ticks_left).0)
       _ = motion.tick()
@@ -308,7 +311,10 @@ test "a guess that creeps up to the end of the travel is at rest there" {
 test "a plan that rounds to a nanometer over the top speed is held to it" {
   var motion = motion_at_zero(Limits { low: -900, high: 900, max_per_tick: 128 }, 12, 14)
   _ = motion.go_to(-898)
-  motion.velocity = -1.0 / 6.0
+  if edit motion.steering is :without_accel(steering) {
+    without_accel.set_velocity(edit steering, -1.0 / 6.0)
+  }
+
   expect motion.go_to(750)[5..9] == [-514, -387, -259, -131]  // The plan has -258 and -130.
 }
 
@@ -369,8 +375,9 @@ test "any late step has the curve's stride, or a slower one if it must, for two 
     // A single blend, which pays no heed to its last stride.
     var plain = copy motion
     _ = plain.ticks(late)
+    :without_accel(steering) = plain.steering else panic("it has no limit")
     blend = Blend(
-      Waypoint { position: plain.position(), velocity: plain.velocity },
+      Waypoint { position: plain.position(), velocity: without_accel.velocity_of(steering) },
       plain.trend.followed_by(target).waypoint(limits, step_ticks),
       max(step_ticks - plain.guessed_ticks, plain.guessed_ticks),
       limits,
@@ -581,7 +588,7 @@ test "if a plan ever runs out short of its target, the rig still gets there" {
   var motion = limited(100, 10, 0)
   motion.head_for(pass_at(5000))
   _ = motion.ticks(3)
-  motion.ticks_left = 0
+  if edit motion.steering is :with_accel(steering) { with_accel.run_out(edit steering) }
   strides = motion.strides(60)
   expect strides[..3] == [(:move, 164), (:move, 64), (:move, 100)]
   expect strides.count(tick => tick.0 is :arrive) == 1 and motion.position() == 5000
@@ -605,7 +612,7 @@ test "a limited rig keeps every promise, and arrives within README.md's bound" (
   for at, (target, delay) in steps.first_items(12) {
     is_stop = stops.get(at) == true
     motion.head_for(Request { target: target * reach, is_stop })
-    ticks = motion.ticks_left
+    ticks = motion.ticks_left()
     expect waited + ticks >= step_ticks and (ticks <= step_ticks or F64(ticks) <= bound)
     for index, (mode, position) in motion.ticks(ticks + delay) {
       late = index + 1 - ticks
@@ -698,7 +705,7 @@ test "if a stop's plan ever runs out short of its target, the rig still comes to
   target = each(250, -250)
   var motion = limited(100, 10, 6)
   motion.head_for(stop_at(target))
-  motion.ticks_left = 0
+  if edit motion.steering is :with_accel(steering) { with_accel.run_out(edit steering) }
   expect motion.strides(5).map(((mode, stride)) => (mode, stride.abs()))
     == [(:move, 100), (:move, 100), (:move, 50), (:arrive, 0), (:hold, 0)]
 }

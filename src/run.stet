@@ -112,7 +112,7 @@ pub type Run {
   claim if @open_step is some(open) { open.due > (@steps.last()?.tick else 0) }
   claim if @keeps_time() and @open_step is some(open) {
     open.due == @due_at(@steps.size) and match open.arrival {
-      none => open.due <= @ticks + max(@motion.ticks_left, 1)
+      none => open.due <= @ticks + max(@motion.ticks_left(), 1)
       some(tick) => open.due <= tick and open.stride == @stride_at(tick)
     }
   }

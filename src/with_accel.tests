@@ -1,0 +1,1 @@
+pub fn run_out(edit steering: Steering) { steering.ticks_left = 0 }

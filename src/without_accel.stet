@@ -1,0 +1,140 @@
+// How a rig that doesn't declare `accel` moves and guesses. It keeps a velocity, in fractions of a
+// nanometer, which never jumps. This code only proposes positions, and the Actuator decides.
+import ./actuator { Actuator, Limits, Position }
+import ./curve { Blend, StepTicks, Trend, Waypoint }
+import ./motion { Delay, GuessTicks, Pace }
+
+pub type Steering {
+  pub readonly ticks_left: Size = 0,  // of the blend
+  blend: Blend? = none,               // none while the model is awaited
+  velocity: F64 = 0.0,
+  remainder: F64 = 0.0,  // how far the guess is past the whole nanometer that the rig was sent
+}
+
+pub fn Steering.new() -> Steering { Steering {} }
+
+pub fn Steering.destination(self) -> Position? { @blend?.target }
+
+// The Actuator may hold the rig back from its plan, and then it covers what's left at the top
+// speed.
+pub spec fn Steering.max_ticks_to_go(self, rig: Actuator) -> Int {
+  destination = @destination() else return 0
+  if @ticks_left > 0 {
+    return @ticks_left + rig.limits.ticks_to_cover(rig.limits.high - rig.limits.low)
+  }
+
+  max(rig.limits.ticks_to_cover(destination - rig.position), 1)
+}
+
+pub spec fn max_ticks_per_move(limits: Limits, pace: Pace) -> Int {
+  max(pace.step_ticks, pace.guess_ticks) + 2 * limits.ticks_to_cover(limits.high - limits.low) + 1
+}
+
+// Plans the way to the curve's latest target.
+pub fn Steering.head_for(
+  edit self,
+  rig: Actuator,
+  trend: Trend,
+  pace: Pace,
+  is_stop: Bool,
+  delay: Delay,
+) {
+  proved require rig.limits.is_in_travel(trend.latest) and delay.guessed_ticks <= pace.guess_ticks
+
+  from = Waypoint { position: rig.position, velocity: @velocity }
+  is_late = delay.guessed_ticks > 0 or delay.held_ticks > 0
+  blend = if is_late and not is_stop {
+    late_blend(from, trend, rig.limits, pace, delay)
+  } else {
+    to = trend.waypoint(rig.limits, pace.step_ticks)
+    Blend(from, to, ticks_to_blend(pace, delay.guessed_ticks), rig.limits, pace.step_ticks)
+  }
+
+  @ticks_left = blend.ticks
+  @blend = blend
+  @remainder = 0.0
+}
+
+// A short guess has done part of the step, so the rest keeps to the schedule. A long one may have
+// strayed far, so it gets as long to come back as it took to go.
+fn ticks_to_blend(pace: Pace, guessed_ticks: GuessTicks) -> StepTicks {
+  max(pace.step_ticks - guessed_ticks, guessed_ticks)
+}
+
+// The way to a step that was waited for, which has to arrive with the curve's stride.
+fn late_blend(from: Waypoint, trend: Trend, limits: Limits, pace: Pace, delay: Delay) -> Blend {
+  proved require limits.is_in_travel(trend.latest) and delay.guessed_ticks <= pace.guess_ticks
+
+  step_ticks = pace.step_ticks
+  to = trend.waypoint(limits, step_ticks)
+  if ticks_to_carry_on(trend, pace, delay) is some(ticks) {
+    direct = Blend(from, to, ticks, limits, step_ticks)
+    passes_well = trend.allows_stride(direct.last_stride(), limits, step_ticks)
+    if direct.is_smooth(limits, step_ticks) and passes_well { return direct }
+  }
+
+  ticks = ticks_to_blend(pace, delay.guessed_ticks)
+  plain = Blend(from, to, ticks, limits, step_ticks)
+  if trend.allows_stride(plain.last_stride(), limits, step_ticks) { return plain }
+
+  // A blend only reaches its velocity as its last tick ends, so have it do that a tick earlier.
+  Blend(from, trend.run_up(limits, step_ticks), ticks, limits, step_ticks)
+    .as_run_up_to(trend.latest)
+}
+
+// The ticks until the step is due, if the guess is still extending and close to the model's curve.
+fn ticks_to_carry_on(trend: Trend, pace: Pace, delay: Delay) -> StepTicks? {
+  ticks = try StepTicks.of(pace.step_ticks - delay.guessed_ticks)
+  is_close = delay.error.abs() <= ticks * trend.stride_tolerance(pace.step_ticks)
+  if is_close and delay.guessed_ticks <= pace.extend_ticks() { ticks } else { none }
+}
+
+// Takes one tick of the way to the destination.
+pub fn Steering.move(edit self, edit rig: Actuator) {
+  proved require rig.limits.max_change is none and @destination() is not none
+
+  // A target in the travel is always reached: the plan runs out, and then the distance does.
+  claim if @destination() is some(target) and rig.limits.is_in_travel(target) {
+    @ticks_left < old @ticks_left
+      or (@ticks_left == 0 and (target - rig.position).abs() < (target - old rig.position).abs())
+  }
+
+  blend = @blend else panic("there's no destination")
+  if @ticks_left > 0 { @ticks_left -= 1 }
+  (wanted, velocity) = blend.at(@ticks_left)
+  rig.move_toward(wanted)
+  @velocity = velocity
+  if @ticks_left == 0 and rig.position == blend.target { @blend = none }
+}
+
+// Guesses one more tick, after `guessed_ticks` others.
+pub fn Steering.guess(
+  edit self,
+  edit rig: Actuator,
+  trend: Trend,
+  pace: Pace,
+  guessed_ticks: GuessTicks,
+) {
+  require guessed_ticks < pace.guess_ticks
+
+  limits = rig.limits
+  acceleration = if guessed_ticks < pace.extend_ticks() {
+    trend.acceleration(guessed_ticks, limits, pace.step_ticks)
+  } else {
+    -@velocity / F64(pace.guess_ticks - guessed_ticks)
+  }
+
+  (low, high) = (F64(limits.low), F64(limits.high))
+  ahead = (F64(rig.position) + @remainder + @velocity).clamp(low, high)
+  velocity = (@velocity + acceleration).clamp(
+    -curve.safe_speed(ahead - low, limits, pace.step_ticks),
+    curve.safe_speed(high - ahead, limits, pace.step_ticks),
+  )
+  distance = @remainder + (@velocity + velocity) / 2.0
+  wanted = curve.shifted(rig.position, distance)
+  @remainder = distance - (F64(wanted) - F64(rig.position))
+  rig.move_toward(wanted)
+  @velocity = velocity
+}
+
+pub fn Steering.hold(edit self) { @velocity = 0.0 }
