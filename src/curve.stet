@@ -1,6 +1,7 @@
 // The shape of the rig's motion. Time is in ticks, and distance is in nanometers. This code only
 // proposes positions, and the Actuator decides.
 import ./actuator { Limits, Position, Stride }
+import ./blend { Waypoint, max_acceleration, safe_speed }
 
 // How many ticks a step takes when the model is on time.
 pub type StepTicks = Int where 1 <= it <= 1_000_000
@@ -100,92 +101,4 @@ fn Trend.offset_at(self, elapsed: F64, step_ticks: StepTicks) -> F64 {
 // the speed in the faster of the last two steps, and 1 nm for rounding.
 pub fn Trend.stride_tolerance(self, step_ticks: StepTicks) -> Stride {
   max(@rise().abs(), (@middle - @oldest).abs()) / (10 * step_ticks) + 1
-}
-
-// The highest speed from which a Blend can turn the rig around within `room`, with a tick to spare.
-// Keeping to it makes the rig ease up to an end of its travel, where the Actuator would stop it
-// dead.
-pub fn safe_speed(room: F64, limits: Limits, step_ticks: StepTicks) -> F64 {
-  min(room / (1.0 + F64(step_ticks) / 4.0), F64(limits.max_per_tick))
-}
-
-// README.md's bound on smoothness, in nanometers a tick squared. At worst, a move goes from full
-// speed one way to full speed the other in a quarter of a step.
-fn max_acceleration(limits: Limits, step_ticks: StepTicks) -> F64 {
-  8.0 * F64(limits.max_per_tick) / F64(step_ticks)
-}
-
-pub data Waypoint { position: Position, velocity: F64 }
-
-// A path with no jump in velocity. It ramps from the first velocity to `cruise`, stays there, and
-// ramps to the last. When the two ramps take all of the time, it follows a parabola exactly.
-pub type Blend {
-  from: Waypoint,
-  to: Waypoint,
-  ramp_ticks: F64,
-  cruise: F64,
-  is_run_up: Bool = false,  // whether one more tick follows, from `to` to `target`
-  pub readonly target: Position,
-  pub readonly ticks: Size,
-}
-
-// Plans a path of `wanted_ticks`, or of more if the rig's speed calls for them.
-pub fn Blend.new(
-  from: Waypoint,
-  to: Waypoint,
-  wanted_ticks: StepTicks,
-  limits: Limits,
-  step_ticks: StepTicks,
-) -> Blend {
-  claim result.target == to.position and result.ticks >= wanted_ticks
-  claim result.ticks <= wanted_ticks + limits.ticks_to_cover(to.position - from.position)
-
-  ramp_ticks = F64(min(wanted_ticks, step_ticks)) / 2.0
-
-  // The distance that's left for the cruising velocity, which counts for half of each ramp.
-  distance = F64(to.position - from.position) - ramp_ticks * (from.velocity + to.velocity) / 2.0
-  fewest_ticks = (ramp_ticks + distance.abs() / F64(limits.max_per_tick)).ceil()
-
-  // Both velocities are within the rig's speed, so the ramps cost `wanted_ticks` at most. This says
-  // so in whole numbers, so that a step's deadline doesn't rest on floats.
-  most_ticks = wanted_ticks + (to.position - from.position).abs().ceil_div(limits.max_per_tick)
-  ticks = fewest_ticks.to_int_clamped(wanted_ticks, most_ticks)
-  cruise = distance / (F64(ticks) - ramp_ticks)
-  Blend { from, to, ramp_ticks, cruise, target: to.position, ticks }
-}
-
-// The same path, and then one stride to `target`.
-pub fn Blend.as_run_up_to(self, target: Position) -> Blend {
-  Blend { ..self, is_run_up: true, target, ticks: @ticks + 1 }
-}
-
-pub fn Blend.last_stride(self) -> F64 { F64(@target) - F64(@at(1).0) }
-
-// One that's planned for half a step or more always is.
-pub fn Blend.is_smooth(self, limits: Limits, step_ticks: StepTicks) -> Bool {
-  change = max((@cruise - @from.velocity).abs(), (@cruise - @to.velocity).abs())
-  change <= @ramp_ticks * max_acceleration(limits, step_ticks)
-}
-
-// The position and the velocity when `ticks_left` of the path remain.
-pub fn Blend.at(self, ticks_left: Size) -> (Int, F64) {
-  claim if ticks_left == 0 { result.0 == @target }
-
-  if ticks_left == 0 { return (@target, @to.velocity) }
-  left = F64(if @is_run_up { ticks_left - 1 } else { ticks_left })
-  if left < @ramp_ticks {
-    velocity = @to.velocity + (@cruise - @to.velocity) * left / @ramp_ticks
-    return (shifted(@to.position, -left * (velocity + @to.velocity) / 2.0), velocity)
-  }
-
-  elapsed = F64(@ticks - ticks_left)
-  ramped = min(elapsed, @ramp_ticks)
-  velocity = @from.velocity + (@cruise - @from.velocity) * ramped / @ramp_ticks
-  distance = ramped * (@from.velocity + velocity) / 2.0 + (elapsed - ramped) * @cruise
-  (shifted(@from.position, distance), velocity)
-}
-
-// The nearest whole nanometer to `distance` past `position`.
-pub fn shifted(position: Position, distance: F64) -> Int {
-  (F64(position) + distance + 0.5).floor().to_int_clamped()
 }

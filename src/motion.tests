@@ -1,7 +1,7 @@
 import math { tau }
 import ./actuator { Limits, Speed }
 import ./approach { Approach, Pass }
-import ./curve { Blend, Waypoint }
+import ./blend { Blend, Waypoint, shifted }
 
 const roomy = Limits { low: -100_000_000, high: 100_000_000, max_per_tick: 1_000_000 }
 
@@ -120,9 +120,7 @@ test "a guess eases up to the end of the travel" {
 }
 
 // A sway of 20 mm, once in 1000 ticks.
-fn sway(tick: Int) -> Position {
-  curve.shifted(0, 20_000_000.0 * (tau * F64(tick) / 1000.0).sin())
-}
+fn sway(tick: Int) -> Position { shifted(0, 20_000_000.0 * (tau * F64(tick) / 1000.0).sin()) }
 
 test "a sway is followed to 5 micrometers, even if every step is up to half a step late" {
   delay = each(0..=5)
@@ -265,9 +263,8 @@ fn expect_as_planned(limits: Limits, pace: Pace, steps: [(Position, Size)], stop
   for index, (target, delay) in steps {
     motion.head_for(Request { target, is_stop: stops.get(index) == true })
     :without_accel(steering) = motion.steering else panic("it has no limit")
-    plan = without_accel.plan_of(steering)
-    for ticks_left in reverse 0..plan.ticks {
-      (previous, planned) = (motion.position(), plan.at(ticks_left).0)
+    for planned in without_accel.plan_of(steering) {
+      previous = motion.position()
       _ = motion.tick()
       is_at_top_speed = (motion.position() - previous).abs() == limits.max_per_tick
       expect limits.low <= planned <= limits.high
@@ -376,7 +373,7 @@ test "any late step has the curve's stride, or a slower one if it must, for two 
     var plain = copy motion
     _ = plain.ticks(late)
     :without_accel(steering) = plain.steering else panic("it has no limit")
-    blend = Blend(
+    single = Blend(
       Waypoint { position: plain.position(), velocity: without_accel.velocity_of(steering) },
       plain.trend.followed_by(target).waypoint(limits, step_ticks),
       max(step_ticks - plain.guessed_ticks, plain.guessed_ticks),
@@ -385,12 +382,13 @@ test "any late step has the curve's stride, or a slower one if it must, for two 
     )
 
     path = motion.go_late(late, target)
-    is_good = late == 0 or excess(target - blend.at(1).0, targets, step_ticks) < 0.499
-    expect path.size - 1 - late <= blend.ticks + if is_good { 0 } else { 2 }
+    is_good =
+      late == 0 or excess(target - single.at(single.ticks - 1).0, targets, step_ticks) < 0.499
+    expect path.size - 1 - late <= single.ticks + if is_good { 0 } else { 2 }
     if late == 0 or excess(last_stride(path), targets, step_ticks) < 0.501 { continue }
 
     (exact, speed) = stride_and_speed(targets, step_ticks)
-    wanted = curve.shifted(0, exact)
+    wanted = shifted(0, exact)
     is_near_an_end = end - target.abs() <= wanted.abs() * (2 + step_ticks / 4)
     expect is_near_an_end or max(speed, wanted.abs()) > max_per_tick
 

@@ -1,19 +1,50 @@
 // How a rig that doesn't declare `accel` moves and guesses. It keeps a velocity, in fractions of a
 // nanometer, which never jumps. This code only proposes positions, and the Actuator decides.
 import ./actuator { Actuator, Limits, Position }
-import ./curve { Blend, StepTicks, Trend, Waypoint }
+import ./blend { Blend, Waypoint }
+import ./curve { StepTicks, Trend }
 import ./motion { Delay, GuessTicks, Pace }
 
+// The way to the model's target. A run-up blends to a point one stride short of it, and then takes
+// that stride.
+type Path = direct(Blend) | run_up(Blend, target: Position)
+
+fn Path.target(self) -> Position {
+  match self {
+    :direct(whole) => whole.to.position
+    :run_up(_, target) => target
+  }
+}
+
+fn Path.ticks(self) -> Int {
+  match self {
+    :direct(whole) => whole.ticks
+    :run_up(start, _) => start.ticks + 1
+  }
+}
+
+// The position and the velocity after that many ticks.
+fn Path.at(self, ticks: Int) -> (Int, F64) {
+  match self {
+    :direct(whole) => whole.at(ticks)
+    :run_up(start, target) => if ticks <= start.ticks {
+      start.at(ticks)
+    } else {
+      (target, start.to.velocity)
+    }
+  }
+}
+
 pub type Steering {
-  pub readonly ticks_left: Size = 0,  // of the blend
-  blend: Blend? = none,               // none while the model is awaited
+  pub readonly ticks_left: Size = 0,  // of the path
+  path: Path? = none,                 // none while the model is awaited
   velocity: F64 = 0.0,
   remainder: F64 = 0.0,  // how far the guess is past the whole nanometer that the rig was sent
 }
 
 pub fn Steering.new() -> Steering { Steering {} }
 
-pub fn Steering.destination(self) -> Position? { @blend?.target }
+pub fn Steering.destination(self) -> Position? { @path?.target() }
 
 // The Actuator may hold the rig back from its plan, and then it covers what's left at the top
 // speed.
@@ -43,15 +74,15 @@ pub fn Steering.head_for(
 
   from = Waypoint { position: rig.position, velocity: @velocity }
   is_late = delay.guessed_ticks > 0 or delay.held_ticks > 0
-  blend = if is_late and not is_stop {
-    late_blend(from, trend, rig.limits, pace, delay)
+  path: Path = if is_late and not is_stop {
+    late_path(from, trend, rig.limits, pace, delay)
   } else {
     to = trend.waypoint(rig.limits, pace.step_ticks)
-    Blend(from, to, ticks_to_blend(pace, delay.guessed_ticks), rig.limits, pace.step_ticks)
+    :direct(Blend(from, to, ticks_to_blend(pace, delay.guessed_ticks), rig.limits, pace.step_ticks))
   }
 
-  @ticks_left = blend.ticks
-  @blend = blend
+  @ticks_left = path.ticks()
+  @path = path
   @remainder = 0.0
 }
 
@@ -62,7 +93,7 @@ fn ticks_to_blend(pace: Pace, guessed_ticks: GuessTicks) -> StepTicks {
 }
 
 // The way to a step that was waited for, which has to arrive with the curve's stride.
-fn late_blend(from: Waypoint, trend: Trend, limits: Limits, pace: Pace, delay: Delay) -> Blend {
+fn late_path(from: Waypoint, trend: Trend, limits: Limits, pace: Pace, delay: Delay) -> Path {
   proved require limits.is_in_travel(trend.latest) and delay.guessed_ticks <= pace.guess_ticks
 
   step_ticks = pace.step_ticks
@@ -70,16 +101,15 @@ fn late_blend(from: Waypoint, trend: Trend, limits: Limits, pace: Pace, delay: D
   if ticks_to_carry_on(trend, pace, delay) is some(ticks) {
     direct = Blend(from, to, ticks, limits, step_ticks)
     passes_well = trend.allows_stride(direct.last_stride(), limits, step_ticks)
-    if direct.is_smooth(limits, step_ticks) and passes_well { return direct }
+    if direct.is_smooth(limits, step_ticks) and passes_well { return :direct(direct) }
   }
 
   ticks = ticks_to_blend(pace, delay.guessed_ticks)
   plain = Blend(from, to, ticks, limits, step_ticks)
-  if trend.allows_stride(plain.last_stride(), limits, step_ticks) { return plain }
+  if trend.allows_stride(plain.last_stride(), limits, step_ticks) { return :direct(plain) }
 
   // A blend only reaches its velocity as its last tick ends, so have it do that a tick earlier.
-  Blend(from, trend.run_up(limits, step_ticks), ticks, limits, step_ticks)
-    .as_run_up_to(trend.latest)
+  :run_up(Blend(from, trend.run_up(limits, step_ticks), ticks, limits, step_ticks), trend.latest)
 }
 
 // The ticks until the step is due, if the guess is still extending and close to the model's curve.
@@ -99,12 +129,12 @@ pub fn Steering.move(edit self, edit rig: Actuator) {
       or (@ticks_left == 0 and (target - rig.position).abs() < (target - old rig.position).abs())
   }
 
-  blend = @blend else panic("there's no destination")
+  path = @path else panic("there's no destination")
   if @ticks_left > 0 { @ticks_left -= 1 }
-  (wanted, velocity) = blend.at(@ticks_left)
+  (wanted, velocity) = path.at(path.ticks() - @ticks_left)
   rig.move_toward(wanted)
   @velocity = velocity
-  if @ticks_left == 0 and rig.position == blend.target { @blend = none }
+  if @ticks_left == 0 and rig.position == path.target() { @path = none }
 }
 
 // Guesses one more tick, after `guessed_ticks` others.
@@ -127,11 +157,11 @@ pub fn Steering.guess(
   (low, high) = (F64(limits.low), F64(limits.high))
   ahead = (F64(rig.position) + @remainder + @velocity).clamp(low, high)
   velocity = (@velocity + acceleration).clamp(
-    -curve.safe_speed(ahead - low, limits, pace.step_ticks),
-    curve.safe_speed(high - ahead, limits, pace.step_ticks),
+    -blend.safe_speed(ahead - low, limits, pace.step_ticks),
+    blend.safe_speed(high - ahead, limits, pace.step_ticks),
   )
   distance = @remainder + (@velocity + velocity) / 2.0
-  wanted = curve.shifted(rig.position, distance)
+  wanted = blend.shifted(rig.position, distance)
   @remainder = distance - (F64(wanted) - F64(rig.position))
   rig.move_toward(wanted)
   @velocity = velocity

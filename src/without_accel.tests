@@ -1,4 +1,8 @@
-pub fn plan_of(steering: Steering) -> Blend { steering.blend else panic("it has no plan") }
+// Each position that the rig is meant to go through.
+pub fn plan_of(steering: Steering) -> List<Int> {
+  path = steering.path else panic("it has no plan")
+  List.filled_by(path.ticks(), tick => path.at(tick + 1).0)
+}
 
 pub fn velocity_of(steering: Steering) -> F64 { steering.velocity }
 
