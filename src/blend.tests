@@ -13,7 +13,7 @@ test "a blend from rest to rest speeds up and slows down" {
 test "a blend between two points of a parabola follows it" {
   trend = Trend { oldest: 0, middle: 16, latest: 64 }  // The square of the tick, at 0, 4 and 8.
   from = Waypoint { position: 16, velocity: 8.0 }
-  to = Waypoint { position: 64, velocity: trend.waypoint(roomy, 4).velocity }
+  to = Waypoint { position: 64, velocity: trend.velocity(4) }
   expect Blend(from, to, 4, roomy, 4).positions() == [25, 36, 49, 64]
 }
 

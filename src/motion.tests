@@ -2,6 +2,7 @@ import math { tau }
 import ./actuator { Limits, Speed }
 import ./approach { Approach, Pass }
 import ./blend { Blend, Waypoint, shifted }
+import ./passing
 
 const roomy = Limits { low: -100_000_000, high: 100_000_000, max_per_tick: 1_000_000 }
 
@@ -375,7 +376,7 @@ test "any late step has the curve's stride, or a slower one if it must, for two 
     :without_accel(steering) = plain.steering else panic("it has no limit")
     single = Blend(
       Waypoint { position: plain.position(), velocity: without_accel.velocity_of(steering) },
-      plain.trend.followed_by(target).waypoint(limits, step_ticks),
+      passing.waypoint(plain.trend.followed_by(target), limits, step_ticks),
       max(step_ticks - plain.guessed_ticks, plain.guessed_ticks),
       limits,
       step_ticks,
@@ -652,7 +653,7 @@ test "a limited rig only leaves the curve's stride to be on time, or to more tha
     (late, target) = (wait / 3, motion.position() + rise)
     pass = Pass {
       target,
-      stride: motion.trend.followed_by(target).stride(0, roomy, step_ticks),
+      stride: motion.trend.followed_by(target).stride(step_ticks),
       tolerance: 0,
       most: (guess_ticks / 6 + 1) * limit,
     }

@@ -45,7 +45,7 @@ pub fn Steering.head_for(
 ) {
   pass = Pass {
     target: trend.latest,
-    stride: trend.stride(0, rig.limits, pace.step_ticks),
+    stride: within_speed(trend.stride(pace.step_ticks), rig.limits),
     tolerance: if is_stop { 0 } else { trend.stride_tolerance(pace.step_ticks) },
     most: min(stoppable_stride(pace.guess_ticks, @limit), rig.limits.max_per_tick),
   }
@@ -89,7 +89,7 @@ pub fn Steering.guess(
   (limits, last) = (rig.limits, rig.stride)
   ticks_to_hold = pace.guess_ticks - guessed_ticks
   stride = if guessed_ticks < pace.extend_ticks() {
-    trend.stride(guessed_ticks + 1, limits, pace.step_ticks)
+    within_speed(trend.stride_after(guessed_ticks + 1, pace.step_ticks), limits)
   } else {
     slowed(last, ticks_to_hold)
   }
@@ -104,6 +104,11 @@ pub fn Steering.guess(
   }
 
   rig.move_toward(rig.position + stride.clamp(-top, top))
+}
+
+// The curve may be too fast for the rig.
+fn within_speed(stride: Int, limits: Limits) -> Stride {
+  stride.clamp(-limits.max_per_tick, limits.max_per_tick)
 }
 
 // The stride that follows this one when the rig slows evenly for `ticks`, and then stands still.

@@ -4,6 +4,7 @@ import ./actuator { Actuator, Limits, Position }
 import ./blend { Blend, Waypoint }
 import ./curve { StepTicks, Trend }
 import ./motion { Delay, GuessTicks, Pace }
+import ./passing { LateArrival }
 
 // The way to the model's target. A run-up blends to a point one stride short of it, and then takes
 // that stride.
@@ -77,7 +78,7 @@ pub fn Steering.head_for(
   path: Path = if is_late and not is_stop {
     late_path(from, trend, rig.limits, pace, delay)
   } else {
-    to = trend.waypoint(rig.limits, pace.step_ticks)
+    to = passing.waypoint(trend, rig.limits, pace.step_ticks)
     :direct(Blend(from, to, ticks_to_blend(pace, delay.guessed_ticks), rig.limits, pace.step_ticks))
   }
 
@@ -92,24 +93,27 @@ fn ticks_to_blend(pace: Pace, guessed_ticks: GuessTicks) -> StepTicks {
   max(pace.step_ticks - guessed_ticks, guessed_ticks)
 }
 
-// The way to a step that was waited for, which has to arrive with the curve's stride.
+// The way to a step that was waited for, which has to arrive with the curve's stride. It's the
+// first of these that does: carrying on from a close guess, the usual blend, and a run-up.
 fn late_path(from: Waypoint, trend: Trend, limits: Limits, pace: Pace, delay: Delay) -> Path {
   proved require limits.is_in_travel(trend.latest) and delay.guessed_ticks <= pace.guess_ticks
 
   step_ticks = pace.step_ticks
-  to = trend.waypoint(limits, step_ticks)
+  to = passing.waypoint(trend, limits, step_ticks)
+  arrival = LateArrival(trend, limits, step_ticks)
   if ticks_to_carry_on(trend, pace, delay) is some(ticks) {
-    direct = Blend(from, to, ticks, limits, step_ticks)
-    passes_well = trend.allows_stride(direct.last_stride(), limits, step_ticks)
-    if direct.is_smooth(limits, step_ticks) and passes_well { return :direct(direct) }
+    onward = Blend(from, to, ticks, limits, step_ticks)
+    if onward.is_smooth(limits, step_ticks) and arrival.allows(onward.last_stride()) {
+      return :direct(onward)
+    }
   }
 
   ticks = ticks_to_blend(pace, delay.guessed_ticks)
   plain = Blend(from, to, ticks, limits, step_ticks)
-  if trend.allows_stride(plain.last_stride(), limits, step_ticks) { return :direct(plain) }
+  if arrival.allows(plain.last_stride()) { return :direct(plain) }
 
   // A blend only reaches its velocity as its last tick ends, so have it do that a tick earlier.
-  :run_up(Blend(from, trend.run_up(limits, step_ticks), ticks, limits, step_ticks), trend.latest)
+  :run_up(Blend(from, arrival.run_up, ticks, limits, step_ticks), trend.latest)
 }
 
 // The ticks until the step is due, if the guess is still extending and close to the model's curve.
@@ -149,7 +153,10 @@ pub fn Steering.guess(
 
   limits = rig.limits
   acceleration = if guessed_ticks < pace.extend_ticks() {
-    trend.acceleration(guessed_ticks, limits, pace.step_ticks)
+    // A curve that the rig can keep up with takes at least a step to turn round from the top speed.
+    // A faster one may bend sharply enough to do that in one tick.
+    top = 2.0 * F64(limits.max_per_tick) / F64(pace.step_ticks)
+    trend.acceleration(guessed_ticks, pace.step_ticks).clamp(-top, top)
   } else {
     -@velocity / F64(pace.guess_ticks - guessed_ticks)
   }
