@@ -9,9 +9,9 @@ import net
 import tasks
 import server/config
 import server/listener
+import ./crowd
 import ./lab
 import ./model_talk
-import ./observers { Observers }
 import ./rig_talk
 import ./talk
 
@@ -34,11 +34,11 @@ fn main() {
     fail config.invalid("TOKENS", "needs a token for rig and one for model")
   }
 
-  with lab.Shared = lab.new(), Observers = observers.new(talk.options.effective_max_connections()) {
+  with lab.Shared = lab.new(), crowd.Observers = crowd.Room() {
     has_listened = listener.serve(
       address.host,
       address.port,
-      talk.options,
+      crowd.listener_options,
       port => Console.line("listening on {address.line_with_port(port)}"),
       connection => talk.handle_connection(edit connection, tokens),
       talk.send_goodbye,

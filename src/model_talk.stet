@@ -1,6 +1,7 @@
 // The conversation with the model. A run keeps nothing about the model's connection, so a model
 // that loses it can dial in again, join, and repeat the step that it was waiting on.
 import server/listener { Connection, EndReason }
+import ./crowd
 import ./lab { Briefing, RunId, Shared }
 import ./motion { Request }
 import ./protocol
@@ -11,13 +12,13 @@ pub fn serve(edit connection: Connection) {
   // Each step is the model's latest line, and goes to the run that it last joined.
   claim before take_step(_, id, number, request) {
     last join returned id
-      and last protocol.next_line returned line
+      and last crowd.next_line returned line
       and protocol.parse_model_command(line) == :step(number, request)
   }
 
   // It only joins the run that it asked for.
   claim before join(_, briefing) {
-    last protocol.next_line returned line
+    last crowd.next_line returned line
       and protocol.parse_model_command(line) is some(:join(wanted))
       and last find_run(_, wanted) returned some(briefing)
   }
@@ -30,7 +31,7 @@ pub fn serve(edit connection: Connection) {
   loop {
     invariant if joined is some(id) { last join returned id }
 
-    command = protocol.parse_model_command(protocol.next_line(edit connection))
+    command = protocol.parse_model_command(crowd.next_line(edit connection, :rig_or_model))
       else return connection.send("end bad_line\n")
     match command {
       :join(wanted) => match find_run(edit connection, wanted) {

@@ -1,48 +1,11 @@
 // The lines that clients send and are sent. README.md describes them.
-import net
-import tasks
-import server/listener { Connection, EndReason }
 import ./actuator { Actuator, ActuatorAtRest, Limits, Position, Speed }
 import ./curve { StepTicks }
 import ./lab { Briefing, RunId }
 import ./motion { Delay, GuessTicks, Mode, Pace, Request }
 import ./run { Accepted, Force, Step, Timing }
 
-const max_line_size = 512
-
-pub fn next_line(edit connection: Connection) -> Text {
-  // No line is skipped or altered.
-  claim if succeeds {
-    Connection.read_line.calls.size == 1
-      and last Connection.read_line returned bytes
-      and result == bytes.utf8_lossy()
-  } else {
-    connection.consumed == old connection.consumed
-  }
-
-  connection.mark_idle()  // A shutdown doesn't wait for a connection that is between requests.
-  if connection.evict_when_full is :never { wait_for_line(edit connection) }
-  connection.read_line(max_line_size).utf8_lossy()
-}
-
-// When a crowd's unfinished lines hold too much memory, the listener ends every read that's waiting
-// for the rest of a line, whoever it's from. It never ends a wait on the socket itself.
-fn wait_for_line(edit connection: Connection) {
-  claim connection.consumed == old connection.consumed
-
-  // The byte after the longest line may be the CR that ends it.
-  while connection.buffered_size() <= max_line_size + 1 and not connection.buffered().has('\n') {
-    if connection.buffered_size() > 0 {
-      connection.flush()
-      timeout = connection.read_timeout else connection.idle_timeout
-      waited = tasks.limit_waits(timeout, () => Net.wait_for_any([connection.socket], []))
-      if waited is :timed_out { fail EndReason.idle }
-    }
-
-    // If the wait was canceled, this fails with the reason.
-    connection.fill_buffer()
-  }
-}
+pub const max_line_size = 512
 
 // The number after `name=` in a line's words.
 spec fn declared(words: [[u8]], name: Str) -> Int? {

@@ -1,5 +1,6 @@
 // Says which of a run's steps were guessed, and how far off they were.
 import server/listener { Connection }
+import ./crowd
 import ./lab { RunId, Shared }
 import ./protocol
 import ./turns
@@ -9,19 +10,7 @@ const steps_per_page = 64
 
 // Whether the client's latest line asks for this report.
 pub spec fn was_asked_for(wanted: RunId?) -> Bool {
-  last protocol.next_line returned line and protocol.parse_model_command(line) == :report(wanted)
-}
-
-// An observer can only ask for reports. Returns when it sends any other line.
-pub fn serve_observer(edit connection: Connection) {
-  claim before send(_, wanted) { was_asked_for(wanted) }
-
-  loop {
-    some(:report(id)) =
-      protocol.parse_model_command(protocol.next_line(edit connection)) else return
-    send(edit connection, id)
-    turns.give_way_if_backlogged(edit connection)
-  }
+  last crowd.next_line returned line and protocol.parse_model_command(line) == :report(wanted)
 }
 
 // Covers the steps that the model had sent when the report was asked for.

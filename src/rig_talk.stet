@@ -1,5 +1,6 @@
 // The conversation with the rig. The rig is the clock, so each of its ticks is answered at once.
 import server/listener { Connection }
+import ./crowd
 import ./lab { RunId, Shared }
 import ./protocol { RigCommand }
 
@@ -14,13 +15,13 @@ fn end_run(id: RunId) {
 pub fn serve(edit connection: Connection) {
   // The run's limits are the ones in the rig's `start` line.
   claim before Shared.start(actuator, pace) {
-    last protocol.next_line returned line and protocol.declares(line, actuator, pace)
+    last crowd.next_line returned line and protocol.declares(line, actuator, pace)
   }
 
   // Each command is the rig's latest line, and goes to the run that it started.
   claim before answer(id, command) {
     Shared.start returned id
-      and last protocol.next_line returned line
+      and last crowd.next_line returned line
       and protocol.parse_rig_command(line) == command
   }
 
@@ -29,28 +30,28 @@ pub fn serve(edit connection: Connection) {
     if bytes.starts_with("target") { last answer returned some(line) and bytes == line.bytes }
   }
 
-  claim before protocol.next_line(_) {
+  claim before crowd.next_line(_) {
     if last answer returned some(line) {
       last Connection.send(_, bytes) returned _ and bytes == line.bytes
     }
   }
 
   // No command is skipped, and no target is sent twice. The one more is `start`, and its reply.
-  claim before protocol.next_line(_) {
-    if protocol.next_line called {
-      protocol.next_line.calls.size == answer.calls.size + 1
+  claim before crowd.next_line(_) {
+    if crowd.next_line called {
+      crowd.next_line.calls.size == answer.calls.size + 1
         and Connection.send.calls.size == Shared.tick.calls.size + 1
     }
   }
 
-  (actuator, pace) = protocol.parse_start(protocol.next_line(edit connection))
+  (actuator, pace) = protocol.parse_start(crowd.next_line(edit connection, :rig_or_model))
     else return connection.send("end bad_start\n")
   id = Shared.start(actuator, pace) catch refusal { return connection.send("end {refusal}\n") }
   run = LiveRun { id }
   Log.line("run {id} started")
   connection.send("run {id}\n")
   loop {
-    command = protocol.parse_rig_command(protocol.next_line(edit connection))
+    command = protocol.parse_rig_command(crowd.next_line(edit connection, :rig_or_model))
       else return connection.send("end bad_line\n")
     reply = answer(run.id, command) catch fault { return connection.send("end {fault}\n") }
     if reply is some(line) { connection.send(line) }
