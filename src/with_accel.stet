@@ -61,6 +61,9 @@ pub fn Steering.head_for(
 pub fn Steering.move(edit self, edit rig: Actuator, pace: Pace, is_stop: Bool) {
   proved require rig.limits.max_change == @limit
   proved require @destination() is some(target) and rig.limits.is_in_travel(target)
+  claim if @destination() is not none {
+    @max_ticks_to_go(rig) < (old self).max_ticks_to_go(old rig)
+  }
 
   path = @approach else panic("there's no destination")
   if @ticks_left > 0 {

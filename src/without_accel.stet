@@ -125,10 +125,14 @@ fn ticks_to_carry_on(trend: Trend, pace: Pace, delay: Delay) -> StepTicks? {
 
 // Takes one tick of the way to the destination.
 pub fn Steering.move(edit self, edit rig: Actuator) {
-  proved require rig.limits.max_change is none and @destination() is not none
+  proved require rig.limits.max_change is none
+  proved require @destination() is some(target) and rig.limits.is_in_travel(target)
+  claim if @destination() is not none {
+    @max_ticks_to_go(rig) < (old self).max_ticks_to_go(old rig)
+  }
 
   // A target in the travel is always reached: the plan runs out, and then the distance does.
-  claim if @destination() is some(target) and rig.limits.is_in_travel(target) {
+  claim if @destination() is some(target) {
     @ticks_left < old @ticks_left
       or (@ticks_left == 0 and (target - rig.position).abs() < (target - old rig.position).abs())
   }
