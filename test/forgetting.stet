@@ -3,7 +3,7 @@
 import exec
 import net
 import server/listener { Connection }
-import ./client { Rig, ask, read_line, sign_in }
+import ./helpers/client { Rig, ask, read_line, sign_in }
 
 const declaration = "start position=0 low=-5000 high=5000 speed=500000 rate=1000 step=1 guess=0"
 

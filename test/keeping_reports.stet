@@ -1,8 +1,8 @@
 // Checks that strangers and observers can't take so much memory that a report is forgotten.
 import net
 import server/listener { Connection }
-import ./client { Rig, ask, sign_in }
-import ./crowd
+import ./helpers/client { Rig, ask, sign_in }
+import ./helpers/crowd
 
 // Each step comes after one more connection, and they all stay until the last.
 fn step_in_a_crowd(

@@ -2,7 +2,7 @@
 import exec
 import net
 import server/listener { Connection }
-import ./client { Rig, ask, read_line, sign_in }
+import ./helpers/client { Rig, ask, read_line, sign_in }
 
 // The limit is 100.
 fn cross_the_longest_travel(port: net.Port, edit model: Connection) {

@@ -4,7 +4,7 @@ import exec
 import net
 import tasks
 import server/listener { Connection }
-import ./client { Rig, ask, read_line, sign_in }
+import ./helpers/client { Rig, ask, read_line, sign_in }
 
 // Steps take 64 bytes each, so these can't all fit.
 const memory = "16M"

@@ -2,7 +2,7 @@
 // simulation can't show that, since it makes up all that differs from one start to the next.
 import exec
 import net
-import ./client { Rig }
+import ./helpers/client { Rig }
 
 fn main() {
   var given = Set<Int>()

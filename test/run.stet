@@ -3,7 +3,7 @@
 import net
 import random
 import tasks
-import ./client { ask, read_line, sign_in }
+import ./helpers/client { ask, read_line, sign_in }
 
 const travel = 50_000_000
 const max_per_tick = 200_000

@@ -1,7 +1,7 @@
 // Checks the built relay on the longest move to a stop, with and without a limit on acceleration.
 import net
 import server/listener { Connection }
-import ./client { Rig, ask, read_line, sign_in }
+import ./helpers/client { Rig, ask, read_line, sign_in }
 
 const end = 100_000_000_000
 

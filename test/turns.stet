@@ -3,7 +3,7 @@
 // machine.
 import net
 import server/listener { Connection }
-import ./client { Rig, ask, read_line, sign_in }
+import ./helpers/client { Rig, ask, read_line, sign_in }
 
 // Each job has this many parts, and the rig should get a turn after each. If it only gets one when
 // the job has run for a millisecond, it gets far fewer than `min_ticks`.

@@ -1,9 +1,10 @@
-// Sends every kind of crowd, as fast as it can, at a relay whose memory is full of steps.
+// Sends every kind of crowd, as fast as it can, at a relay whose memory is full of steps. It comes
+// while a step is under way, while a line is unfinished, and while the rig and the model dial in.
 import net
 import tasks
 import server/listener
-import ./client { Rig, ask, read_line }
-import ./crowd
+import ./helpers/client { Rig, ask, read_line }
+import ./helpers/crowd
 
 const declaration = "{crowd.large_rig} step=1 guess=0"
 

@@ -1,9 +1,10 @@
-// Checks that strangers and observers can't end the live run, or keep its model out.
+// Lets a crowd grow by one connection at each tick. It mustn't end the live run, or keep its model
+// out.
 import net
 import tasks
 import server/listener
-import ./client { Rig, ask, sign_in }
-import ./crowd { take_step }
+import ./helpers/client { Rig, ask, sign_in }
+import ./helpers/crowd { take_step }
 
 // Holds at a stop while 1,500 connections come for each greeting, and stay.
 fn outlast(port: net.Port, greetings: [Text]) {
