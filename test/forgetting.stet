@@ -1,42 +1,37 @@
 // Plays more runs than the built relay has memory for, which a simulation can't do. Those that have
 // ended must make way for the live one.
-import exec
 import net
-import server/listener { Connection }
-import ./helpers/client { Rig, ask, read_line, sign_in }
+import ./helpers/client { Client, Rig }
+import ./helpers/relay
 
 const declaration = "start position=0 low=-5000 high=5000 speed=500000 rate=1000 step=1 guess=0"
 
 // Returns the step's force line, or none if it didn't fit. Checks each of the rig's targets.
-fn take_step(edit rig: Rig, edit model: Connection, step: Int) -> Text? {
-  model.send("step {step} {step % 2}\n")
-  while not client.has_input(edit model) {
-    mode = rig.tick()
-    if mode == "arrive" and rig.position == step % 2 { break }
-    if mode != "hold" or rig.position != (step - 1) % 2 { panic("the wrong target") }
-  }
+fn take_step(edit rig: Rig, edit model: Client, step: Int) -> Text? {
+  reply = rig.watch_step(edit model, "step {step} {step % 2}", (now, mode) => {
+    wanted = if mode == "arrive" { step % 2 } else { (step - 1) % 2 }
+    if mode is not "arrive" | "hold" or now.position != wanted { panic("the wrong target") }
+  })
 
-  reply = read_line(edit model)
   if reply == "error out_of_memory" { return none }
-  if not reply.starts_with("force {step} {rig.ticks} ") { panic("the wrong force") }
+  rig.expect_force(step, reply)
   reply
 }
 
 // A run that's kept has to be whole.
-fn is_kept(edit model: Connection, run: Int, step_count: Int) -> Bool {
-  reply = ask(edit model, "report {run}")
+fn is_kept(edit model: Client, run: Int, step_count: Int) -> Bool {
+  reply = model.ask("report {run}")
   if reply == "error no_such_run" { return false }
   if reply != "report {run} steps={step_count} guesses=0 worst_error=0" { panic("a bad report") }
   true
 }
 
-fn play_twelve_runs(port: net.Port, edit model: Connection, steps_that_fit: Int) {
+fn play_twelve_runs(port: net.Port, steps_that_fit: Int) {
   step_count = 20_000
-  var runs = List<Int>()
+  var model = Client.sign_in(port, "model"), runs = List<Int>()
   for _ in 0..12 {
-    socket = net.connect("127.0.0.1", port)
-    var rig = Rig.start(socket, declaration)
-    _ = ask(edit model, "join")
+    var rig = Rig.start(port, declaration)
+    model.join(rig)
     for step in 1..=step_count {
       if take_step(edit rig, edit model, step) is none { panic("a run was cut short") }
     }
@@ -59,29 +54,28 @@ fn play_twelve_runs(port: net.Port, edit model: Connection, steps_that_fit: Int)
 data FullRun { id: Int, step_count: Int }
 
 // This is far quicker than a long run's report. It leaves the model in the live run.
-fn can_join(edit model: Connection, run: Int) -> Bool {
-  reply = ask(edit model, "join {run}")
-  _ = ask(edit model, "join")
+fn can_join(edit model: Client, run: Int) -> Bool {
+  reply = model.ask("join {run}")
+  _ = model.ask("join")
   reply != "error no_such_run"
 }
 
 // `next` is the step that the run is waiting for.
-fn send_steps_that_need_no_memory(edit model: Connection, next: Int, first_force: Str) {
+fn send_steps_that_need_no_memory(edit model: Client, next: Int, first_force: Str) {
   for (line, reply) in [
     ("step {next} 5001", "error outside_travel"),
     ("step {next + 1} 0", "error wrong_step"),
     ("step 1 0", "error changed_target"),
     ("step 1 1", first_force),
   ] {
-    if ask(edit model, line) != reply { panic("a bad or repeated step got the wrong reply") }
+    if model.ask(line) != reply { panic("a bad or repeated step got the wrong reply") }
   }
 }
 
 // Plays a run until it's out of memory.
-fn fill(port: net.Port, edit model: Connection, earlier: [FullRun]) -> FullRun {
-  socket = net.connect("127.0.0.1", port)
-  var rig = Rig.start(socket, declaration)
-  _ = ask(edit model, "join")
+fn fill(port: net.Port, edit model: Client, earlier: [FullRun]) -> FullRun {
+  var rig = Rig.start(port, declaration)
+  model.join(rig)
   first_force = take_step(edit rig, edit model, 1) else panic("no step fits")
   var next = 2
 
@@ -108,13 +102,13 @@ fn fill(port: net.Port, edit model: Connection, earlier: [FullRun]) -> FullRun {
 }
 
 // Returns how many steps fit in the relay.
-fn fill_three_times(port: net.Port, edit model: Connection) -> Int {
+fn fill_three_times(port: net.Port) -> Int {
+  var model = Client.sign_in(port, "model")
   var runs: List<FullRun> = [fill(port, edit model, [])]
-  socket = net.connect("127.0.0.1", port)
-  var first_model = sign_in(socket, "model")
-  _ = ask(edit first_model, "join {runs[0].id}")
+  var first_model = Client.sign_in(port, "model")
+  _ = first_model.ask("join {runs[0].id}")
   for _ in 0..2 { runs.push(fill(port, edit model, runs)) }
-  if ask(edit first_model, "step 1 1") != "error run_ended" { panic("a forgotten run took a step") }
+  if first_model.ask("step 1 1") != "error run_ended" { panic("a forgotten run took a step") }
   for run in runs {
     Log.line("run {run.id} got {run.step_count} steps")
     if 10 * run.step_count < 9 * runs[0].step_count { panic("a later run got too few steps") }
@@ -123,16 +117,8 @@ fn fill_three_times(port: net.Port, edit model: Connection) -> Int {
   runs[0].step_count
 }
 
-fn with_small_relay<E>(play: fn(net.Port, edit Connection) fails E) {
-  client.with_relay([exec.EnvVar { name: "STET_MEMORY", value: "16M" }], port => {
-    socket = net.connect("127.0.0.1", port)
-    var model = sign_in(socket, "model")
-    play(port, edit model)
-  })
-}
-
 fn main() {
   var steps_that_fit = 0
-  with_small_relay((port, model) => { steps_that_fit = fill_three_times(port, edit model) })
-  with_small_relay((port, model) => play_twelve_runs(port, edit model, steps_that_fit))
+  relay.with_small_relay(port => { steps_that_fit = fill_three_times(port) })
+  relay.with_small_relay(port => play_twelve_runs(port, steps_that_fit))
 }

@@ -1,14 +1,14 @@
 // Checks that strangers and observers can't take so much memory that a report is forgotten.
 import net
-import server/listener { Connection }
-import ./helpers/client { Rig, ask, sign_in }
+import ./helpers/client { Client, Rig }
 import ./helpers/crowd
+import ./helpers/relay
 
 // Each step comes after one more connection, and they all stay until the last.
 fn step_in_a_crowd(
   port: net.Port,
   edit rig: Rig,
-  edit model: Connection,
+  edit model: Client,
   first: Int,
   last: Int,
   greeting: Str,
@@ -16,23 +16,21 @@ fn step_in_a_crowd(
   var sockets = List<net.Conn>()
   for step in first..=last {
     sockets.push(crowd.arrive(port, greeting))
-    reply = crowd.take_step(edit rig, edit model, "step {step} 1000 stop")
-    if not reply.starts_with("force {step} {rig.ticks} ") { panic("no force") }
+    reply = rig.take_step(edit model, "step {step} 1000 stop")
+    rig.expect_force(step, reply)
   }
 }
 
-fn expect_whole_report(edit model: Connection, run: Int) {
-  var line = ask(edit model, "report {run}")
-  while line.starts_with("guess ") { line = client.read_line(edit model) }
+fn expect_whole_report(edit model: Client, run: Int) {
+  var line = model.ask("report {run}")
+  while line.starts_with("guess ") { line = model.read_line() }
   if not line.starts_with("report {run} steps=120000 ") { panic("the report was lost") }
 }
 
 fn play(port: net.Port) {
   old_run = crowd.play_old_run(port, 120_000)
-  (rig_socket, model_socket) = (net.connect("127.0.0.1", port), net.connect("127.0.0.1", port))
-  var rig = Rig.start(rig_socket, "{crowd.large_rig} step=10 guess=10")
-  var model = sign_in(model_socket, "model")
-  _ = ask(edit model, "join")
+  var rig = Rig.start(port, "{crowd.large_rig} step=10 guess=10")
+  var model = Client.model_for(port, rig)
   step_in_a_crowd(port, edit rig, edit model, 1, 1500, "")
   expect_whole_report(edit model, old_run)
 
@@ -49,4 +47,4 @@ fn play(port: net.Port) {
   expect_whole_report(edit model, old_run)
 }
 
-fn main() { crowd.with_small_relay(port => play(port)) }
+fn main() { relay.with_small_relay(port => play(port)) }

@@ -3,7 +3,8 @@
 import net
 import random
 import tasks
-import ./helpers/client { ask, read_line, sign_in }
+import ./helpers/client { Client }
+import ./helpers/relay
 
 const travel = 50_000_000
 const max_per_tick = 200_000
@@ -15,16 +16,15 @@ data Trial { steps: Int, step_ticks: Int, guess_ticks: Int, tick: Duration, max_
 fn damper_force(position: Int) -> Int { 3 * position }
 
 fn play_rig(port: net.Port, trial: Trial) {
-  socket = net.connect("127.0.0.1", port)
-  var rig = sign_in(socket, "rig")
+  var rig = Client.sign_in(port, "rig")
   limits = "low={-travel} high={travel} speed={1000 * max_per_tick} rate=1000"
   pace = "step={trial.step_ticks} guess={trial.guess_ticks}"
-  if not ask(edit rig, "start position=0 {limits} {pace}").starts_with("run ") { panic("no run") }
+  if not rig.ask("start position=0 {limits} {pace}").starts_with("run ") { panic("no run") }
 
   var tick = 0, position = 0, arrivals = 0, guessed_ticks = 0
   while arrivals < trial.steps {
     tick += 1
-    reply = ask(edit rig, "tick {tick}")
+    reply = rig.ask("tick {tick}")
     ["target", _, word, mode] = reply.words().list() else panic("no target")
     target = word.to_int() else panic("no target")
     if target.abs() > travel { panic("outside the travel") }
@@ -39,15 +39,14 @@ fn play_rig(port: net.Port, trial: Trial) {
 }
 
 fn play_model(port: net.Port, trial: Trial) {
-  socket = net.connect("127.0.0.1", port)
-  var model = sign_in(socket, "model")
-  if not ask(edit model, "join").starts_with("run ") { panic("can't join") }
+  var model = Client.sign_in(port, "model")
+  if not model.ask("join").starts_with("run ") { panic("can't join") }
 
   // The sway nearly fills the travel, and at its middle it's faster than the rig.
   var position = 0, velocity = 2_900_000, guessed_steps = List<Text>(), rng = random.new(1)
   for step in 1..=trial.steps {
     position += velocity
-    reply = ask(edit model, "step {step} {position}")
+    reply = model.ask("step {step} {position}")
     ["force", number, word, _, guessed, ..] = reply.words().list() else panic("no force")
     force = word.to_int() else panic("no force")
     if number != "{step}" or force != damper_force(position) { panic("the wrong force") }
@@ -62,10 +61,10 @@ fn play_model(port: net.Port, trial: Trial) {
   if trial.max_thought_ms > 0 and guessed_steps.is_empty() { panic("nothing was guessed") }
   model.send("report\n")
   for start in guessed_steps {
-    if not read_line(edit model).starts_with(start) { panic("the report has the wrong step") }
+    if not model.read_line().starts_with(start) { panic("the report has the wrong step") }
   }
 
-  if not read_line(edit model).contains(" steps={trial.steps} guesses={guessed_steps.size} ") {
+  if not model.read_line().contains(" steps={trial.steps} guesses={guessed_steps.size} ") {
     panic("the report has the wrong totals")
   }
 }
@@ -75,7 +74,7 @@ fn main() {
     Trial { steps: 200, step_ticks: 10, guess_ticks: 10, tick: 1ms, max_thought_ms: 20 },
     Trial { steps: 10_000, step_ticks: 1, guess_ticks: 3, tick: 0s, max_thought_ms: 0 },
   ] {
-    client.with_relay([], port => {
+    relay.with_relay(port => {
       _ = tasks.all(() => play_rig(port, trial), () => play_model(port, trial))
     })
   }

@@ -2,8 +2,8 @@
 // no time in a simulation. This counts ticks and doesn't time them, so that it suits a slow
 // machine.
 import net
-import server/listener { Connection }
-import ./helpers/client { Rig, ask, read_line, sign_in }
+import ./helpers/client { Client, Rig }
+import ./helpers/relay
 
 // Each job has this many parts, and the rig should get a turn after each. If it only gets one when
 // the job has run for a millisecond, it gets far fewer than `min_ticks`.
@@ -12,24 +12,23 @@ const min_ticks = parts / 10
 
 const steps_per_page = 64
 
-fn take_late_steps(edit rig: Rig, edit model: Connection, first: Int, last: Int) {
+fn take_late_steps(edit rig: Rig, edit model: Client, first: Int, last: Int) {
   for step in first..=last {
-    model.send("step {step} 0\n")
-    while rig.tick() != "arrive" {}
-    if not read_line(edit model).starts_with("force {step} ") { panic("no force") }
+    reply = rig.take_step(edit model, "step {step} 0")
+    rig.expect_force(step, reply)
     _ = rig.tick()
   }
 }
 
 // Ticks as fast as it can until `caller` has had the answers to `count` copies of a command.
-fn expect_turns(edit rig: Rig, edit caller: Connection, command: Str, count: Size) {
+fn expect_turns(edit rig: Rig, edit caller: Client, command: Str, count: Size) {
   first_tick = rig.ticks
   caller.send("{command}\n".repeat(count))
   var answers = 0
   while answers < count {
-    if not client.has_input(edit caller) {
+    if not caller.has_input() {
       _ = rig.tick()
-    } else if not read_line(edit caller).starts_with("guess ") {
+    } else if not caller.read_line().starts_with("guess ") {
       answers += 1
     }
   }
@@ -39,9 +38,8 @@ fn expect_turns(edit rig: Rig, edit caller: Connection, command: Str, count: Siz
 }
 
 fn play(port: net.Port) {
-  [a, b, c] = List.filled_by(3, _ => net.connect("127.0.0.1", port)) else panic("there are three")
-  var rig = Rig.start(a), model = sign_in(b, "model"), observer = sign_in(c, "ann")
-  _ = ask(edit model, "join")
+  var rig = Rig.start(port)
+  var model = Client.model_for(port, rig), observer = Client.sign_in(port, "ann")
 
   // Any command is long work if many are sent at once.
   take_late_steps(edit rig, edit model, 1, 1)
@@ -55,4 +53,4 @@ fn play(port: net.Port) {
   expect_turns(edit rig, edit observer, "report", 1)
 }
 
-fn main() { client.with_relay([], port => play(port)) }
+fn main() { relay.with_relay(port => play(port)) }

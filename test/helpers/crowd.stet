@@ -1,34 +1,19 @@
-// What the scripts about crowds share: a relay with little memory, a long run to take most of it,
-// and the connections of strangers and observers.
-import exec
+// What the scripts about crowds share: a long run to take most of the memory, and the connections
+// of strangers and observers.
 import net
 import tasks
-import server/listener { Connection }
-import ./client { Rig, ask, read_line, sign_in }
+import ./client { Client, Rig }
 
 pub const large_rig = "start position=0 low=-100000000 high=100000000 speed=500000000 rate=1000"
 
-pub const observer_login = "login 0123456789abcdef-ann\n"
-
-pub fn with_small_relay<E>(play: fn(net.Port) fails E) {
-  client.with_relay([exec.EnvVar { name: "STET_MEMORY", value: "16M" }], play)
-}
-
-// Returns the step's force line, or its refusal.
-pub fn take_step(edit rig: Rig, edit model: Connection, line: Str) -> Text {
-  model.send("{line}\n")
-  while not client.has_input(edit model) and rig.tick() != "arrive" {}
-  read_line(edit model)
-}
+pub const observer_login: Text = "login {client.token_of("ann")}\n"
 
 // Plays a run of that many steps, or as many as fit, and ends it. Returns its ID.
 pub fn play_old_run(port: net.Port, step_count: Int, is_late: Bool = false) -> Int {
-  (rig_socket, model_socket) = (net.connect("127.0.0.1", port), net.connect("127.0.0.1", port))
-  var rig = Rig.start(rig_socket, "{large_rig} step={if is_late { 2 } else { 1 }} guess=4")
-  var model = sign_in(model_socket, "model")
-  _ = ask(edit model, "join")
+  var rig = Rig.start(port, "{large_rig} step={if is_late { 2 } else { 1 }} guess=4")
+  var model = Client.model_for(port, rig)
   for step in 1..=step_count {
-    if take_step(edit rig, edit model, "step {step} {10 * step}") == "error out_of_memory" { break }
+    if rig.take_step(edit model, "step {step} {10 * step}") == "error out_of_memory" { break }
     if is_late { _ = rig.tick() }
   }
 
@@ -62,13 +47,12 @@ pub fn greetings(run: Int) -> List<Text> {
 }
 
 // Keeps dialing until it's signed in, which has to be within 10 seconds.
-pub fn dial(port: net.Port, name: Str) -> net.Conn {
+pub fn dial(port: net.Port, name: Str) -> Client {
   start = Clock.monotonic()
   while Clock.monotonic() - start <= 10s {
-    socket = net.connect("127.0.0.1", port)
-    var connection = listener.wrap_outgoing(socket.id(), 10s)
-    reply = ask(edit connection, "login 0123456789abcdef-{name}") catch _ { "" }
-    if reply == "welcome {name}" and Clock.monotonic() - start <= 10s { return socket }
+    var caller = Client.connect(port)
+    reply = caller.login(name) catch _ { "" }
+    if reply == "welcome {name}" and Clock.monotonic() - start <= 10s { return caller }
     _ = tasks.sleep(100ms)
   }
 
