@@ -23,23 +23,21 @@ None.
 ## Other rules
 
 ### Motion
-- The rig holds until the first step, which is never late.
-- The rig passes each target but a stop's at the velocity of the model's curve, so it may turn back before it arrives. If a guess has stopped near the target or beyond it, the rig backs up for a run at it. A model that jumps and then stands still is overshot, inside the travel, unless the jump is a stop.
-- A guess has no limit on distance but the travel and the speed. With `step=10`, after one step of 1 mm from rest, the rig holds at 2.4 mm with `guess=10`, and at 19 mm with `guess=100`.
+- The rig holds until the first step.
+- To pass a target at the curve's velocity, the rig may turn back before it arrives, with or without `accel`. If a guess has stopped near the target or beyond it, the rig backs up for a run at it. A model that jumps and then stands still is overshot, inside the travel, unless the jump is a stop.
 - A guess follows its parabola for one step at most, and then a straight line. Without `accel`, it takes at least a step to turn round from the top speed, however sharp the parabola. Near an end of the travel it slows early. With `accel`, that waits until the step is due, unless the limit demands it or the parabola's next target is outside the travel.
 - Without `accel`, a step that doesn't carry on from a close guess takes the rest of the step or as many ticks as were guessed, whichever is more, and longer if the declared speed demands it. Lost time isn't made up, and nor is any that's spent holding, since that would drive the damper well above the model's speed. So with `step=10 guess=2`, a step that's 5 ticks late arrives 3 ticks behind schedule, or more if it needs a run-up.
 - Without `accel`, on a rig whose top speed is a few nanometers a tick, rounding can keep a close guess from carrying on.
 - With `accel`, held ticks count toward a step as guessed ones do, and a rig that's behind uses all of its limit. So it may go well above the model's speed between targets, and after a stall a high limit means a sharp move, even on a gentle curve.
 
 ### Steps and reports
-- A target outside the travel is refused, never clipped, and the model may send another under the same number.
 - Several connections may sign in as the model. The first target that's accepted for a step stands.
 - If the rig is lost before a step is measured, the model gets `error run_ended` in place of the force. That step is still in the report if it was guessed.
 - A plain `report` is about the latest run that's kept and has a step. A report's `behind` covers the steps that had a force when it was asked for.
 - Nothing is saved, so no report outlives the relay.
 
 ### Connections and memory
-- A rig or an observer that's silent for 60 seconds is dropped. A model may be silent for any time, but one that closes its sending side counts as gone.
+- A model that closes its sending side counts as gone.
 - The rig's and the model's connections take places too, and are never made to give them up. So a model that leaves connections open can fill the relay.
 - When the live run has nearly filled the memory alone, its new steps are refused, and the rig slows to a hold.
 - Memory comes back in blocks that short runs share, so one step may cost several runs of a few hundred steps each.

@@ -29,7 +29,7 @@ pub fn play_example() {
     }
   }
 
-  expect replies >= 12 and unread.all((name, waiting) => waiting + receive(name) == "")
+  expect replies >= 13 and unread.all((name, waiting) => waiting + receive(name) == "")
 }
 
 test "README.md's example runs as shown" { with_relay(() => play_example()) }
